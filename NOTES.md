@@ -1,0 +1,14 @@
+# Notes
+
+## Open questions
+- SPEC.md names no output format and no unit for the page width. The book is plain text for a monospaced font, so the width is in characters. Would the editor rather have a typeset file?
+- SPEC.md speaks of pages, but gives them no height. She may choose that too, in lines.
+- SPEC.md doesn't say what makes a puzzle hard. Here it's the size of the numbers, and which kinds of deduction the reader needs.
+
+## Rules that must always hold
+1. Every puzzle has exactly one solution, and that's the printed answer.
+2. The printed deductions are true, and following them fills every box without a guess.
+3. No number begins with a hidden zero.
+4. Every digit stands in its proper column.
+5. No line is wider than the page, and no puzzle wraps or splits across pages.
+6. The editor gets the operations and the difficulty that she chose.
