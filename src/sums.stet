@@ -104,3 +104,8 @@ pub fn division(dividend: Size, divisor: Size) -> Sum {
 
   sum
 }
+
+// Returns what a reader sees in each cell, when the given ones are boxes.
+pub fn Sum.hiding(self, hidden: [Cell]) -> List<Digit?> {
+  List.filled_by(@digits.size, cell => if hidden.has(cell) { none } else { some(@digits[cell]) })
+}
