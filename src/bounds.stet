@@ -1,8 +1,8 @@
 // The two ways to see that a fact can't hold: the sizes of its sides, and the digits and the carry
 // in one of its columns. Every deduction comes down to one of these.
 import ./facts {
-  Digit, Fact, Number, Place, exact_digit, exact_factor, exact_left_side, exact_sum, exact_value,
-  satisfies,
+  Cell, Digit, Fact, Number, Place, exact_digit, exact_factor, exact_left_side, exact_sum,
+  exact_value, satisfies,
 }
 
 part proofs/bounds
@@ -16,6 +16,17 @@ pub spec fn is_at_most(low: [Digit], high: [Digit]) -> Bool {
 
 pub spec fn is_within(digits: [Digit], bounds: Bounds) -> Bool {
   is_at_most(bounds.lowest, digits) and is_at_most(digits, bounds.highest)
+}
+
+pub fn Bounds.supposing(self, cell: Cell, digit: Digit) -> Bounds {
+  claim every digits: [Digit] {
+    if is_within(digits, self) and digits[cell] == digit { is_within(digits, result) }
+  }
+
+  var narrowed = self
+  narrowed.lowest[cell] = digit
+  narrowed.highest[cell] = digit
+  narrowed
 }
 
 // Says whether the fact's left side is too big, even at its smallest.

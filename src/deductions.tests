@@ -1,0 +1,35 @@
+// In 347 × 26, cells 0 to 2 hold 347, cell 4 holds the 6, and cells 5 to 8 hold 2082. Returns the
+// candidates for some cells after an argument from 347 × 6 = 2082.
+fn deduced(hidden: [Cell], argument: Argument, cells: [Cell]) -> List<List<Digit>> {
+  sum = sums.multiplication(347, 26)
+  var candidates = Candidates(sum.form, sum.hiding(hidden))
+  candidates.apply(sum.form, Deduction { fact_index: 0, argument, cells })
+  cells.map(cell => candidates.by_cell[cell])
+}
+
+test "only a box that leads a number starts without 0" {
+  sum = sums.multiplication(347, 26)
+  candidates = Candidates(sum.form, sum.hiding([0, 1]))
+  expect candidates.by_cell[0] == [1, 2, 3, 4, 5, 6, 7, 8, 9]
+  expect candidates.by_cell[1] == [0, 1, 2, 3, 4, 5, 6, 7, 8, 9]
+  expect candidates.by_cell[2] == [7]
+}
+
+test "arithmetic multiplies and divides" {
+  expect deduced([5, 6, 7, 8], :arithmetic, [5, 6, 7, 8]) == [[2], [0], [8], [2]]
+  expect deduced([0, 1, 2], :arithmetic, [0, 1, 2]) == [[3], [4], [7]]
+}
+
+test "7 times only 6 ends in 2" { expect deduced([1, 4], :column(0, none), [4]) == [[6]] }
+
+test "6 times any digit is even" {
+  expect deduced([2, 8], :column(0, 2), [8]) == [[0, 2, 4, 6, 8]]
+}
+
+test "a column with a carry can leave two digits" {
+  expect deduced([0, 1], :column(1, none), [1]) == [[4, 9]]
+}
+
+test "size limits leave a range" {
+  expect deduced([1, 4, 6], :size_limits, [4]) == [[6, 7, 8, 9]]
+}
