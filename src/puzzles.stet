@@ -1,0 +1,63 @@
+// A finished puzzle. The only way to make one is to follow its deductions to its answer, so the
+// code that chooses boxes and searches for deductions needs no proofs of its own.
+import ./deductions { Candidates, Deduction, allows, is_solution }
+import ./facts { Cell, Digit }
+import ./sums { Form, Sum }
+
+// A deduction, with what the reader knows before and after it.
+pub data Step { deduction: Deduction, before: Candidates, after: Candidates }
+
+pub type Puzzle {
+  pub readonly form: Form,
+  pub readonly shown: List<Digit?>,
+  pub readonly answer: List<Digit>,
+  pub readonly steps: List<Step>,
+}
+  // The answer is a solution, and there's no other.
+  claim is_solution(@form, @shown, @answer)
+  claim every digits: [Digit] {
+    if is_solution(@form, @shown, digits) { digits == @answer }
+  }
+
+  // No step leads the reader away from the answer.
+  claim every step in @steps { allows(step.before, @answer) and allows(step.after, @answer) }
+
+  // The last step leaves no box open.
+  claim if @steps.last() is some(last) {
+    every digits in last.after.by_cell { digits.size == 1 }
+  }
+
+  // No number begins with a hidden zero.
+  claim every row in @form.rows {
+    if @answer.get(row.number.first) == 0 { @shown.get(row.number.first) is some(some(_)) }
+  }
+
+// Returns none unless the deductions recover every hidden cell, and none is a number's first 0.
+pub fn Puzzle.of(sum: Sum, hidden: [Cell], deductions: [Deduction]) -> Puzzle? {
+  form = sum.form
+  shown = sum.hiding(hidden)
+  if not form.accepts(sum.digits) { return none }
+  if form.rows.any(row => sum.digits[row.number.first] == 0 and shown[row.number.first] is none) {
+    return none
+  }
+
+  var candidates = Candidates(form, shown), steps = List<Step>()
+  for deduction in deductions {
+    invariant every digits: [Digit] {
+      if is_solution(form, shown, digits) { allows(candidates, digits) }
+    }
+
+    invariant every step in steps {
+      allows(step.before, sum.digits) and allows(step.after, sum.digits)
+    }
+
+    invariant if steps.last() is some(last) { last.after == candidates }
+
+    before = copy candidates
+    candidates.apply(form, deduction)
+    steps.push(Step { deduction, before, after: candidates })
+  }
+
+  if not candidates.is_complete() { return none }
+  Puzzle { form, shown, answer: sum.digits, steps }
+}
