@@ -18,6 +18,11 @@ pub fn Number.cell_at(self, place: Place) -> Cell? {
   if @shift <= place < @shift + @size { @first + (@shift + @size - 1 - place) } else { none }
 }
 
+// Returns the cells that are to the right of a column.
+pub fn Number.cells_below(self, place: Place) -> List<Cell> {
+  copy @cells().last_items(max(place - @shift, 0))
+}
+
 pub spec fn exact_digit(number: Number, digits: [Digit], place: Int) -> Int {
   claim 0 <= result <= 9
 
@@ -113,4 +118,20 @@ pub fn Fact.holds(self, digits: [Digit]) -> Bool {
   left = @left_side(digits)
   total = @total.value(digits)
   if @kind is :remainder { left < total } else { left == total }
+}
+
+// Returns the terms, the factor and the total.
+pub fn Fact.numbers(self) -> List<Number> {
+  var numbers = @terms
+  if @factor is some(cell) { numbers.push(Number { first: cell, size: 1 }) }
+  numbers.push(@total)
+  numbers
+}
+
+// Returns the cells that meet in a column, which include the factor.
+pub fn Fact.column_cells(self, place: Place) -> List<Cell> {
+  var cells = @terms.filter_map(term => term.cell_at(place))
+  if @factor is some(cell) { cells.push(cell) }
+  if @total.cell_at(place) is some(cell) { cells.push(cell) }
+  cells
 }
