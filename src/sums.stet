@@ -109,3 +109,8 @@ pub fn division(dividend: Size, divisor: Size) -> Sum {
 pub fn Sum.hiding(self, hidden: [Cell]) -> List<Digit?> {
   List.filled_by(@digits.size, cell => if hidden.has(cell) { none } else { some(@digits[cell]) })
 }
+
+// In a correct sum, only a number that's 0 itself begins with one.
+pub fn Sum.is_leading_zero(self, cell: Cell) -> Bool {
+  @digits[cell] == 0 and @form.rows.any(row => row.number.first == cell)
+}

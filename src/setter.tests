@@ -1,0 +1,53 @@
+import ./brute_force
+import ./drawing
+
+fn first_puzzle(seed: Int, difficulty: Difficulty, operation: sums.Operation) -> Puzzle {
+  var setter = Setter(seed, difficulty)
+  setter.next(difficulty.shapes(operation)) else panic("a new setter finds a puzzle")
+}
+
+test "brute force finds the answer and nothing else" (
+  seed: Int,
+  difficulty: Difficulty,
+  operation: sums.Operation,
+) {
+  puzzle = first_puzzle(seed, difficulty, operation)
+  lines = drawing.draw(puzzle.form, puzzle.shown)
+  expect brute_force.solutions(lines)
+    == [puzzle.form.rows.map(row => row.number.value(puzzle.answer))]
+  expect brute_force.is_aligned(lines)
+  expect brute_force.is_multiplication(lines) == (operation == :multiplication)
+}
+
+test "no further digit could be hidden" {
+  difficulty = each(Difficulty.all)
+  puzzle = first_puzzle(each(0..10), difficulty, each(sums.Operation.all))
+  sum = Sum { form: puzzle.form, digits: puzzle.answer }
+  for cell, digit in puzzle.shown {
+    if digit is none or sum.is_leading_zero(cell) { continue }
+    var fewer = copy puzzle.shown
+    fewer[cell] = none
+    expect solver.solve(puzzle.form, fewer, difficulty.skill()) is none
+  }
+}
+
+test "each level asks more than the one below" {
+  difficulty = each(Difficulty.all)
+  steps = first_puzzle(each(0..10), difficulty, each(sums.Operation.all)).steps
+  is_basic = steps.all(step => step.deduction.argument is :arithmetic | :column(0, _))
+  has_shortlist = steps.any(step => step.deduction.cells.any(cell => step.after.is_open(cell)))
+  expect steps.any(step => step.deduction.argument is not :arithmetic)
+  expect has_shortlist == (difficulty == :hard)
+  expect (is_basic and not has_shortlist) == (difficulty == :easy)
+}
+
+test "the setter runs out rather than repeat a sum" {
+  var setter = Setter(1, :easy), answers = List<List<Digit>>()
+  while setter.next([Shape { operation: :multiplication, base_digits: 1, factors: 2 }])
+      is some(puzzle) {
+    expect not answers.has(puzzle.answer)
+    answers.push(puzzle.answer)
+  }
+
+  expect answers.size > 100
+}
