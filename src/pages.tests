@@ -1,0 +1,28 @@
+const small = PageSize { width: 6, height: 8 }
+
+test "a block that doesn't fit moves whole to the next page" {
+  section = Section { title: "Title", blocks: [["a"], ["b", "b"], ["c"], ["d", "d", "d"]] }
+  expect lay_out([section], small) == [
+    ["Title", "", "a", "", "b", "b", "", "Page 1"],
+    ["Title", "", "c", "", "", "", "", "Page 2"],
+    ["Title", "", "d", "d", "d", "", "", "Page 3"],
+  ]
+}
+
+test "a section starts a new page" {
+  pages = lay_out(
+    [Section { title: "One", blocks: [["a"]] }, Section { title: "Two", blocks: [["b"]] }],
+    small,
+  )
+  expect pages.map(page => "{page[0]} {page[2]} {page[7]}") == ["One a Page 1", "Two b Page 2"]
+}
+
+fn lay_out_one(block: Block) -> List<List<Text>> {
+  lay_out([Section { title: "", blocks: [block] }], small)
+}
+
+test "a block may fill the page, but is refused rather than wrapped or split" {
+  expect lay_out_one(["□□□□□□", "2", "3", "4"]).size == 1
+  expect lay_out_one(["□□□□□□□"]) fails :too_wide
+  expect lay_out_one(["1", "2", "3", "4", "5"]) fails :too_tall
+}
