@@ -24,7 +24,7 @@ fn Grid.aligned(self, text: Str, column: Size) -> Text {
 
 fn Grid.row(self, form: Form, shown: [Digit?], index: Size, prefix: Str = "") -> Text {
   row = form.rows[index]
-  "{@aligned(prefix + spaced(row, shown), row.column)}   {row_letter(index)}"
+  "{@aligned(prefix + spaced(row, shown), row.column)}  {row_letter(index)}"
 }
 
 fn Grid.rule(self, length: Size, column: Size = 0) -> Text {
@@ -50,7 +50,7 @@ fn draw_multiplication(form: Form, shown: [Digit?]) -> List<Text> {
 }
 
 fn draw_division(form: Form, shown: [Digit?]) -> List<Text> {
-  divisor = "{row_letter(1)}   {spaced(form.rows[1], shown)} │ "
+  divisor = "{row_letter(1)}  {spaced(form.rows[1], shown)} │ "
   dividend_width = 2 * form.rows[2].number.size - 1
   grid = Grid { width: divisor.char_count() + dividend_width }
 
