@@ -1,0 +1,44 @@
+const request = Request {
+  page: PageSize { width: 40, height: 30 },
+  operations: [:multiplication, :division],
+  difficulty: :easy,
+  count: 2,
+  seed: 1,
+}
+
+test "the hints come between the puzzles and the answers, smallest first" {
+  var titles = make(request).map(page => page[0])
+  titles.dedup()
+  expect titles == [
+    "How to play", "Puzzles", "Small hints", "Bigger hints", "Steps for 1", "Steps for 2",
+    "Answers",
+  ]
+}
+
+test "the operations take turns" {
+  operations = set_puzzles(Request { ..request, count: 3 }).map(puzzle => puzzle.form.operation)
+  expect operations == [:multiplication, :division, :multiplication]
+}
+
+test "a narrow page gets the sums that fit it" {
+  wide = Request { ..request, operations: [:division], difficulty: :medium, count: 12 }
+  narrow = Request { ..wide, page: PageSize { width: 19, height: 30 } }
+  expect set_puzzles(wide).any(puzzle => puzzle.form.rows[2].number.size == 5)
+  expect set_puzzles(narrow).all(puzzle => puzzle.form.rows[2].number.size <= 4)
+}
+
+test "the page that a refusal asks for is the smallest that works" {
+  wanted = Request {
+    ..request,
+    difficulty: each(Difficulty.all),
+    operations: [each(Operation.all)],
+    count: 4,
+  }
+
+  page = wanted.smallest_page()
+  expect make(Request { ..wanted, page }).size > 0
+
+  smaller =
+    each(PageSize { ..page, width: page.width - 1 }, PageSize { ..page, height: page.height - 1 })
+  expect make(Request { ..wanted, page: smaller }) fails Refusal.page_too_small(_)
+}
