@@ -9,7 +9,7 @@ pub type Block = List<Text>
 // A section starts on a new page, and its title heads each of its pages.
 pub data Section { title: Text, blocks: List<Block> }
 
-// The title and the page number, with a blank line between each and the blocks.
+// The title, the page number, and a blank line above and below the blocks.
 pub const margin_lines = 4
 
 pub type Misfit = too_wide | too_tall
@@ -48,23 +48,21 @@ fn paginate(blocks: [Block], room: Int) -> List<List<Block>> {
 
 fn page_lines(title: Str, blocks: [Block], number: Int, size: PageSize) -> List<Text> {
   proved require spaced_height(blocks) <= size.height - margin_lines + 1
-  claim result.size == size.height
+  claim result.size <= size.height
 
-  var lines: List<Text> = [title, ""]
+  var lines: List<Text> = [title, "Page {number}", ""]
   for at, block in blocks {
-    invariant lines.size == 2 + spaced_height(blocks[..at])
+    invariant lines.size == 3 + spaced_height(blocks[..at])
 
     lines.extend(block)
     lines.push("")
   }
 
-  lines.grow_to(size.height - 1, "")
-  lines.push("Page {number}")
   lines
 }
 
 pub spec fn fits(page: [Text], size: PageSize) -> Bool {
-  page.size == size.height and every line in page { line.char_count() <= size.width }
+  page.size <= size.height and every line in page { line.char_count() <= size.width }
 }
 
 // Returns the lines of each page. It fails rather than wrap a line or split a block.

@@ -3,9 +3,9 @@ const small = PageSize { width: 6, height: 8 }
 test "a block that doesn't fit moves whole to the next page" {
   section = Section { title: "Title", blocks: [["a"], ["b", "b"], ["c"], ["d", "d", "d"]] }
   expect lay_out([section], small) == [
-    ["Title", "", "a", "", "b", "b", "", "Page 1"],
-    ["Title", "", "c", "", "", "", "", "Page 2"],
-    ["Title", "", "d", "d", "d", "", "", "Page 3"],
+    ["Title", "Page 1", "", "a", "", "b", "b", ""],
+    ["Title", "Page 2", "", "c", ""],
+    ["Title", "Page 3", "", "d", "d", "d", ""],
   ]
 }
 
@@ -14,7 +14,7 @@ test "a section starts a new page" {
     [Section { title: "One", blocks: [["a"]] }, Section { title: "Two", blocks: [["b"]] }],
     small,
   )
-  expect pages.map(page => "{page[0]} {page[2]} {page[7]}") == ["One a Page 1", "Two b Page 2"]
+  expect pages.map(page => "{page[0]} {page[3]} {page[1]}") == ["One a Page 1", "Two b Page 2"]
 }
 
 fn lay_out_one(block: Block) -> List<List<Text>> {
