@@ -13,9 +13,11 @@ const max_attempts = 2_000
 fn random_sum(edit rng: Rng, shape: Shape) -> Sum {
   base = rng.between(10.pow(shape.base_digits - 1) + 1, 10.pow(shape.base_digits) - 1)
 
-  // Schools differ on how to write the row for a 0, and a 1 only copies the base.
+  // Schools differ on how to write the row for a 0, and a 1 or a repeated digit only copies a row.
   var factors = 0
-  for _ in 0..shape.factors { factors = 10 * factors + rng.between(2, 9) }
+  for digit in rng.sample([2, 3, 4, 5, 6, 7, 8, 9], shape.factors) {
+    factors = 10 * factors + digit
+  }
 
   match shape.operation {
     :multiplication => sums.multiplication(base, factors)

@@ -51,3 +51,9 @@ test "the setter runs out rather than repeat a sum" {
 
   expect answers.size > 100
 }
+
+test "no partial product is 0 or a copy of another row" {
+  puzzle = first_puzzle(each(0..20), :medium, each(sums.Operation.all))
+  factors = puzzle.form.facts.filter_map(fact => fact.factor).map(cell => puzzle.answer[cell])
+  expect factors.all(digit => digit >= 2) and Set.of(factors).size == factors.size
+}
