@@ -1,5 +1,6 @@
 // These tests run the real main on a simulated machine.
 import server/scenarios { CommandResult, run_command }
+import ./proofreader
 
 fn with_tool(scene: fn()) { scenarios.run(main, autostart: false, scene) }
 
@@ -40,5 +41,32 @@ test "wrong options print no book" with scenarios {
       outcome = run_command(arguments)
       expect outcome.exit_code == 2 and outcome.stdout == ""
     }
+  })
+}
+
+// Every difficulty fits these pages.
+type Width = Int where 21 <= it <= 80
+type Height = Int where 18 <= it <= 66
+
+test "a proofreader finds no fault in a book" (
+  seed: u32,
+  difficulty: Difficulty,
+  width: Width,
+  height: Height,
+) with scenarios {
+  set_time_limit(120s)
+  with_tool(() => {
+    outcome = run_command(
+      "--seed {seed} --count 2 --difficulty {difficulty.name} --width {width} --height {height}"
+    )
+    expect outcome.exit_code == 0
+    proofreader.check_book(outcome.stdout, width, height, count: 2)
+  })
+}
+
+test "a proofreader finds no fault on the smallest page of all" with scenarios {
+  with_tool(() => {
+    outcome = run_command("--seed 1 --count 20 --operations multiplication --width 16 --height 13")
+    proofreader.check_book(outcome.stdout, width: 16, height: 13, count: 20)
   })
 }

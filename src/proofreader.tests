@@ -1,0 +1,106 @@
+// Checks a printed book as a careful reader would, from its text alone.
+import ./brute_force { is_aligned, read_numbers, solutions }
+
+data Page { title: Text, blocks: List<List<Text>> }
+
+fn read_pages(text: Str, width: Int, height: Int) -> List<Page> {
+  var pages = List<Page>()
+  for page in text.split('\u{c}') {
+    lines = page.lines().map(line => copy line)
+    expect lines.size <= height
+    expect lines.all(line => line.char_count() <= width)
+    expect lines[1] == "Page {pages.size + 1}"
+    blocks = lines[2..].split_where(line => line.is_empty()).map(block => copy block)
+    pages.push(Page { title: lines[0], blocks: blocks.filter(block => not block.is_empty()) })
+  }
+
+  pages
+}
+
+fn blocks_in(pages: [Page], title: Str) -> List<List<Text>> {
+  pages.filter(page => page.title == title).flat_map(page => page.blocks)
+}
+
+// Returns a section's drawings. Each has to be on the same page as its heading.
+fn drawings_in(pages: [Page], title: Str) -> List<List<Text>> {
+  var drawings = List<List<Text>>()
+  for page in pages.filter(page => page.title == title) {
+    for pair in page.blocks.chunks(2) {
+      expect pair[0] == ["Puzzle {drawings.size + 1}"]
+      drawings.push(pair[1])
+    }
+  }
+
+  drawings
+}
+
+// Checks each calculation, such as "7 × 6 = 42", that has no box or letter in it.
+fn check_calculations(words: [Text]) {
+  for equals, word in words {
+    if word != "=" { continue }
+    var start = equals - 1
+    while start >= 2 and words[start - 1] is "+" | "−" | "×" | "÷" { start -= 2 }
+    values = words[start..equals + 2].filter_map(each => each.to_int())
+    if 2 * values.size != equals + 3 - start { continue }
+
+    var value = values[0]
+    for operand in values[1..values.size - 1] {
+      match words[start + 1] {
+        "+" => value += operand
+        "−" => value -= operand
+        "×" => value *= operand
+        else => {
+          expect value % operand == 0
+          value /= operand
+        }
+      }
+    }
+
+    expect value == values[values.size - 1]
+  }
+}
+
+// Checks a conclusion such as "B2 is 4 or 9" or "the start of C is 90" against the answer, and
+// writes in the digits that it settles.
+fn follow_conclusion(words: [Text], answer: [Text], edit rows: List<Text>) {
+  verb = words.find("is") else panic("a conclusion says what something is")
+  name = words[verb - 1]
+  row = Int(name[0] - 'A')
+  start = if name.size == 2 { Int(name[1] - '1') } else { 0 }
+  choices = words[verb + 1..].filter(word => word != "or")
+  expect choices.any(choice => answer[row][start..].starts_with(choice))
+  if choices is [digits] {
+    rows[row] = rows[row][..start] + digits + rows[row][start + digits.size..]
+  }
+}
+
+fn check_puzzle(puzzle: [Text], steps: [List<Text>], answer: [Text]) {
+  answer_rows = read_numbers(answer).map(number => number.pattern)
+  expect solutions(puzzle) == [answer_rows.filter_map(row => row.to_int())]
+  expect is_aligned(puzzle) and is_aligned(answer)
+
+  var rows = read_numbers(puzzle).map(number => number.pattern)
+  expect rows != answer_rows
+  for at, row in rows {
+    expect not (row.starts_with("?") and answer_rows[at].starts_with("0"))
+  }
+
+  expect steps[1] == puzzle
+  for sentence in steps[2..].map(block => block.join(" ")).join(" ").split('.') {
+    words = sentence.replace(",", "").words().map(word => copy word)
+    check_calculations(words)
+    if words is ["So", ..] { follow_conclusion(words, answer_rows, edit rows) }
+  }
+
+  expect rows == answer_rows
+}
+
+pub fn check_book(text: Str, width: Int, height: Int, count: Int) {
+  pages = read_pages(text, width, height)
+  puzzles = drawings_in(pages, "Puzzles")
+  answers = drawings_in(pages, "Answers")
+  expect puzzles.size == count and Set.of(answers).size == count
+  for at, puzzle in puzzles {
+    check_puzzle(puzzle, blocks_in(pages, "Steps for {at + 1}"), answers[at])
+  }
+}
