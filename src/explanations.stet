@@ -121,9 +121,11 @@ fn View.column_rule(self, place: Place, carry: Str) -> Text {
 
   var column = digits.join(" + ")
   if @fact.factor is some(factor) { column += " × {@digit_or_name(factor)}" }
-  is_lone_digit = digits.size == 1 and @fact.factor is none and carry.is_empty()
-  verb = if is_lone_digit { "be" } else { "end in" }
-  "{unbroken(column)}{carry} must {verb} {@total_digit(place)}"
+  if digits.size == 1 and @fact.factor is none and carry.is_empty() {
+    return "{column} has nothing added to it, and gives {@total_digit(place)}"
+  }
+
+  "{unbroken(column)}{carry} must end in {@total_digit(place)}"
 }
 
 fn View.column_reasoning(self, place: Place) -> Text {
@@ -143,12 +145,24 @@ fn View.column_reasoning(self, place: Place) -> Text {
   "{@carry_reasoning(place, least, most)} Then {@column_rule(place, carry)}."
 }
 
-// Explains a column whose carry depends on an unknown factor, by listing the multiples that fit.
-fn View.multiples_reasoning(self, place: Place, factor: Cell, choices: [Digit]) -> Text {
+// Explains a column whose carry depends on an unknown factor, by listing its multiples.
+fn View.multiples_reasoning(
+  self,
+  place: Place,
+  factor: Cell,
+  cell: Cell,
+  survivors: [Digit],
+) -> Text {
   base = right_of(@fact, place + 1).terms[0].value(@candidates.bounds().lowest)
-  product = unbroken("{base} × {cell_name(@form, factor)}")
-  multiples = choices.map(digit => unbroken("{base} × {digit} = {base * digit}"))
-  "The {place_name(place)} digit of {product} must be {@total_digit(place)}. That leaves only {listed(multiples, "or")}."
+  digit_of_product =
+    "{place_name(place)} digit of {unbroken("{base} × {cell_name(@form, factor)}")}"
+  if cell != factor {
+    products = @candidates.by_cell[factor].map(digit => "{base * digit}")
+    return "{@total_digit(place)} is the {digit_of_product}, which comes to {listed(products, "or")}."
+  }
+
+  fitting = survivors.map(digit => unbroken("{base} × {digit} = {base * digit}"))
+  "The {digit_of_product} must be {@total_digit(place)}. That leaves only {listed(fitting, "or")}."
 }
 
 // Explains why a box in the fact's left side can't be `digit`, or anything beyond it.
@@ -177,7 +191,7 @@ fn View.size_reasoning(self, cell: Cell, survivors: [Digit]) -> Text {
       return "That makes the divisor at least {@fact.left_side(bounds.lowest) + 1}."
     }
 
-    return "That makes it at most {@fact.total.value(bounds.highest) - 1}."
+    return "That makes the remainder at most {@fact.total.value(bounds.highest) - 1}."
   }
 
   // Ruling out the nearest digit on each side rules out all those beyond it.
@@ -205,11 +219,7 @@ fn View.argument(self, deduction: Deduction) -> Text {
   reasoning = if deduction.argument is not :column(place, _) {
     @size_reasoning(cell, survivors)
   } else if place > 0 and @fact.factor is some(factor) and @candidates.is_open(factor) {
-    @multiples_reasoning(
-      place,
-      factor,
-      if factor == cell { survivors } else { @candidates.by_cell[factor] },
-    )
+    @multiples_reasoning(place, factor, cell, survivors)
   } else {
     @column_reasoning(place)
   }

@@ -37,7 +37,8 @@ test "last digits" {
   expect explained(product, [1, 4], [(0, :column(0, none), [4])])
     == "A × B2 = C reads 3□7 × □ = 2082. In the last column, 7 × B2 must end in 2. So B2 is 6."
   expect explained(product, [8, 12], [(2, :column(0, none), [8])])
-    == "The addition reads 208□ + 6940 = □022. In the last column, C4 must be 2. So C4 is 2."
+    == "The addition reads 208□ + 6940 = □022. "
+      + "In the last column, C4 has nothing added to it, and gives 2. So C4 is 2."
 }
 
 test "carries" {
@@ -51,6 +52,12 @@ test "carries" {
   expect explained(product, [0, 4, 8], [(0, :column(1, none), [4])])
     == "A × B2 = C reads □47 × □ = 208□. The tens digit of 47 × B2 must be 8. "
       + "That leaves only 47 × 4 = 188 or 47 × 6 = 282. So B2 is 4 or 6."
+  expect explained(product, [0, 4, 6, 8], [(0, :column(1, none), [4]), (0, :column(0, 4), [8])])
+    == "A × B2 = C reads □47 × □ = 2□8□. We know that B2 is 4 or 6. In the last column, "
+      + "7 × B2 must end in C4. So C4 is 2 or 8."
+  expect explained(product, [4, 6, 8], [(0, :column(1, none), [4]), (0, :column(2, 4), [6])])
+    == "A × B2 = C reads 347 × □ = 2□8□. We know that B2 is 4 or 6. C2 is the hundreds digit "
+      + "of 347 × B2, which comes to 1388 or 2082. So C2 is 0 or 3."
 }
 
 test "size limits" {
@@ -63,7 +70,7 @@ test "size limits" {
       + "397 × 2 = 794. So D1 is 6 or 7."
   expect explained(division, [15], [(6, :size_limits, [15])])
     == "The remainder in row G, □8, must be less than the divisor, 34. "
-      + "That makes it at most 33. So G1 is 1 or 2."
+      + "That makes the remainder at most 33. So G1 is 1 or 2."
 }
 
 test "a step repeats the shortlists that it needs, and no others" {
