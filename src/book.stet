@@ -15,11 +15,11 @@ pub data Request {
   page: PageSize,
   operations: List<Operation>,
   difficulty: Difficulty,
-  count: Size,
+  count: Int,
   seed: Int,
 } where operations.size > 0
 
-pub type Refusal = page_too_small(needed: PageSize) | ran_out(found: Size)
+pub type Refusal = page_too_small(needed: PageSize) | ran_out(found: Int)
 
 // This leaves room for the longest word and the longest title.
 const min_prose_width = 16

@@ -8,7 +8,7 @@ import ./sums { Operation }
 
 const form_feed = "\u{c}"
 
-type Positive = Size where it >= 1
+type Positive = Int where it >= 1
 type Operations = multiplication | division | both
 
 // Prints a book of missing-digit puzzles, with graded hints and answers.

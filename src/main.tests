@@ -44,6 +44,14 @@ test "wrong options print no book" with scenarios {
   })
 }
 
+test "a page may be as large as a number can be" with scenarios {
+  with_tool(() => {
+    huge = Int.max_value()
+    outcome = run_command("--seed {huge} --count 2 --width {huge} --height {huge}")
+    proofreader.check_book(outcome.stdout, width: huge, height: huge, count: 2)
+  })
+}
+
 // Every difficulty fits these pages.
 type Width = Int where 21 <= it <= 80
 type Height = Int where 18 <= it <= 66

@@ -1,7 +1,7 @@
 // Fits blocks of lines onto numbered pages.
 
 // The width is in characters, and the height is in lines.
-pub data PageSize { width: Size, height: Size }
+pub data PageSize { width: Int, height: Int }
 
 // Lines that have to stay together on one page.
 pub type Block = List<Text>

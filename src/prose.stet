@@ -7,7 +7,7 @@ const no_break_space = "\u{a0}"
 pub fn unbroken(phrase: Str) -> Text { phrase.replace(" ", no_break_space) }
 
 // Breaks text into lines at its spaces. A word that's wider than the page gets a line to itself.
-pub fn wrap(text: Str, width: Size) -> List<Text> {
+pub fn wrap(text: Str, width: Int) -> List<Text> {
   words = text.words().map(word => if word.char_count() > width {
     word.replace(no_break_space, " ")
   } else {
