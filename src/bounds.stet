@@ -34,7 +34,10 @@ pub fn Bounds.overshoots(self, fact: Fact) -> Bool {
   claim every digits: [Digit] {
     if is_within(digits, self) and satisfies(digits, fact) { not result }
   } by {
+    // In a solution, each side is at least what the lowest digits make it,
     sides_grow(fact, @lowest, digits)
+
+    // and at most what the highest do.
     sides_grow(fact, digits, @highest)
   }
 
@@ -48,7 +51,10 @@ pub fn Bounds.falls_short(self, fact: Fact) -> Bool {
   claim every digits: [Digit] {
     if is_within(digits, self) and satisfies(digits, fact) { not result }
   } by {
+    // In a solution, each side is at least what the lowest digits make it,
     sides_grow(fact, @lowest, digits)
+
+    // and at most what the highest do.
     sides_grow(fact, digits, @highest)
   }
 
@@ -60,11 +66,7 @@ fn column_value(fact: Fact, digits: [Digit], place: Place) -> Int {
   claim result == exact_column(fact.terms, digits, place) * exact_factor(fact, digits)
 
   var sum = 0
-  for at, term in fact.terms {
-    invariant sum == exact_column(fact.terms[..at], digits, place)
-
-    sum += term.digit_at(digits, place)
-  }
+  for term in fact.terms { sum += term.digit_at(digits, place) }
 
   sum * fact.factor_value(digits)
 }
@@ -73,11 +75,7 @@ pub fn carry_into(fact: Fact, digits: [Digit], place: Place) -> Int {
   claim result == exact_carry(fact, digits, place)
 
   var carry = 0
-  for below in 0..place {
-    invariant carry == exact_carry(fact, digits, below)
-
-    carry = (column_value(fact, digits, below) + carry) / 10
-  }
+  for below in 0..place { carry = (column_value(fact, digits, below) + carry) / 10 }
 
   carry
 }

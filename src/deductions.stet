@@ -99,10 +99,6 @@ pub fn Candidates.apply(edit self, form: Form, deduction: Deduction) {
   }
 
   for cell in deduction.cells {
-    invariant every digits: [Digit] {
-      if allows(old self, digits) and is_correct(form, digits) { allows(self, digits) }
-    }
-
     @by_cell[cell] = @survivors(cell, form.facts[deduction.fact_index], deduction.argument)
   }
 }

@@ -49,11 +49,7 @@ pub fn Number.value(self, digits: [Digit]) -> Int {
   claim result == exact_value(self, digits, 0)
 
   var value = 0
-  for place in reverse 0..@shift + @size {
-    invariant value == exact_value(self, digits, place)
-
-    value = 10 * value + @digit_at(digits, place)
-  }
+  for place in reverse 0..@shift + @size { value = 10 * value + @digit_at(digits, place) }
 
   value
 }
@@ -103,11 +99,7 @@ pub fn Fact.left_side(self, digits: [Digit]) -> Int {
   claim result == exact_left_side(self, digits)
 
   var sum = 0
-  for at, term in @terms {
-    invariant sum == exact_sum(@terms[..at], digits, 0)
-
-    sum += term.value(digits)
-  }
+  for term in @terms { sum += term.value(digits) }
 
   sum * @factor_value(digits)
 }

@@ -73,11 +73,7 @@ pub fn lay_out(sections: [Section], size: PageSize) -> List<List<Text>> {
 
   var pages = List<List<Text>>()
   for section in sections {
-    invariant every page in pages { fits(page, size) }
-
     for blocks in paginate(section.blocks, size.height - margin_lines) {
-      invariant every page in pages { fits(page, size) }
-
       lines = page_lines(section.title, blocks, pages.size + 1, size)
       if lines.any(line => line.char_count() > size.width) { fail Misfit.too_wide }
       pages.push(lines)

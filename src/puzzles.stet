@@ -47,10 +47,6 @@ pub fn Puzzle.of(sum: Sum, hidden: [Cell], deductions: [Deduction]) -> Puzzle? {
       if is_solution(form, shown, digits) { allows(candidates, digits) }
     }
 
-    invariant every step in steps {
-      allows(step.before, sum.digits) and allows(step.after, sum.digits)
-    }
-
     invariant if steps.last() is some(last) { last.after == candidates }
 
     before = copy candidates

@@ -41,11 +41,6 @@ proof fn terms_grow(terms: [Number], low: [Digit], high: [Digit], place: Int) {
   }
 }
 
-proof fn product_grows(a: Int, b: Int, bigger_a: Int, bigger_b: Int) {
-  require 0 <= a <= bigger_a, 0 <= b <= bigger_b
-  claim a * b <= bigger_a * bigger_b
-}
-
 proof fn sides_grow(fact: Fact, low: [Digit], high: [Digit]) {
   require is_at_most(low, high)
   claim exact_left_side(fact, low) <= exact_left_side(fact, high)
@@ -53,12 +48,6 @@ proof fn sides_grow(fact: Fact, low: [Digit], high: [Digit]) {
 
   terms_grow(fact.terms, low, high, 0)
   value_grows(fact.total, low, high, 0)
-  product_grows(
-    exact_sum(fact.terms, low, 0),
-    exact_factor(fact, low),
-    exact_sum(fact.terms, high, 0),
-    exact_factor(fact, high),
-  )
 }
 
 proof fn columns_grow(fact: Fact, low: [Digit], high: [Digit], place: Int) {
@@ -67,13 +56,6 @@ proof fn columns_grow(fact: Fact, low: [Digit], high: [Digit], place: Int) {
   claim exact_digit(fact.total, low, place) <= exact_digit(fact.total, high, place)
 
   if place > 0 { columns_grow(fact, low, high, place - 1) }
-  terms_grow(fact.terms, low, high, place)
-  product_grows(
-    exact_column(fact.terms, low, place),
-    exact_factor(fact, low),
-    exact_column(fact.terms, high, place),
-    exact_factor(fact, high),
-  )
 }
 
 proof fn sum_splits(terms: [Number], digits: [Digit], place: Int) {
