@@ -12,3 +12,11 @@
 4. Every digit stands in its proper column.
 5. No line is wider than the page, and no puzzle wraps or splits across pages.
 6. The editor gets the operations and the difficulty that she chose.
+
+## Other rules
+- A multiplier or a quotient uses the digits 2 to 9, each at most once. The reader isn't told so, and no deduction relies on it.
+- A final remainder of 0 is always shown, since hiding it would begin a number with a hidden zero.
+- A puzzle is kept only if the level below can't solve it. An easy one needs more than plain arithmetic.
+- With both operations, the puzzles alternate, beginning with a multiplication.
+- The setter gives up after 2,000 sums in a row that are repeats or too easy, and then prints no book.
+- Each grade of hint, each puzzle's steps and the answers begin a new page, so that looking one up gives no more away.
