@@ -58,4 +58,4 @@ Each line's width is checked at run time, and no book is printed if one is too w
 
 - A separate proofreader reads generated books from their text. It solves each puzzle by brute force, and checks the columns, the page sizes and that each puzzle is on one page. It also checks the steps' calculations and conclusions, and that those fill every box.
 - The rest of the hints' wording is tested by examples.
-- The setter finds puzzles of the chosen operations and difficulty, hides as many digits as it can, and repeats no sum.
+- The setter finds puzzles of the chosen operations and difficulty, stops only when no further digit can be hidden, and repeats no sum.
