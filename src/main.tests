@@ -78,3 +78,13 @@ test "a proofreader finds no fault on the smallest page of all" with scenarios {
     proofreader.check_book(outcome.stdout, width: 16, height: 13, count: 20)
   })
 }
+
+// Some of the steps' wordings come up only once in dozens of puzzles.
+test "a proofreader finds no fault in a long book" with scenarios {
+  set_time_limit(120s)
+  difficulty = each(Difficulty.all)
+  with_tool(() => {
+    outcome = run_command("--seed 1 --count 60 --difficulty {difficulty.name}")
+    proofreader.check_book(outcome.stdout, width: 40, height: 30, count: 60)
+  })
+}

@@ -1,5 +1,6 @@
 // Checks a printed book as a careful reader would, from its text alone.
 import ./brute_force { is_aligned, read_numbers, solutions }
+import ./reader
 
 data Page { title: Text, blocks: List<List<Text>> }
 
@@ -60,39 +61,24 @@ fn check_calculations(words: [Text]) {
   }
 }
 
-// Checks a conclusion such as "B2 is 4 or 9" or "the start of C is 90" against the answer, and
-// writes in the digits that it settles.
-fn follow_conclusion(words: [Text], answer: [Text], edit rows: List<Text>) {
-  verb = words.find("is") else panic("a conclusion says what something is")
-  name = words[verb - 1]
-  row = Int(name[0] - 'A')
-  start = if name.size == 2 { Int(name[1] - '1') } else { 0 }
-  choices = words[verb + 1..].filter(word => word != "or")
-  expect choices.any(choice => answer[row][start..].starts_with(choice))
-  if choices is [digits] {
-    rows[row] = rows[row][..start] + digits + rows[row][start + digits.size..]
-  }
-}
-
 fn check_puzzle(puzzle: [Text], steps: [List<Text>], answer: [Text]) {
   answer_rows = read_numbers(answer).map(number => number.pattern)
   expect solutions(puzzle) == [answer_rows.filter_map(row => row.to_int())]
   expect is_aligned(puzzle) and is_aligned(answer)
 
-  var rows = read_numbers(puzzle).map(number => number.pattern)
+  rows = read_numbers(puzzle).map(number => number.pattern)
   expect rows != answer_rows
   for at, row in rows {
     expect not (row.starts_with("?") and answer_rows[at].starts_with("0"))
   }
 
   expect steps[1] == puzzle
-  for sentence in steps[2..].map(block => block.join(" ")).join(" ").split('.') {
-    words = sentence.replace(",", "").words().map(word => copy word)
-    check_calculations(words)
-    if words is ["So", ..] { follow_conclusion(words, answer_rows, edit rows) }
+  text = steps[2..].map(block => block.join(" ")).join(" ")
+  for sentence in text.split('.') {
+    check_calculations(sentence.replace(",", "").words().map(word => copy word))
   }
 
-  expect rows == answer_rows
+  reader.follow(puzzle, text, answer_rows)
 }
 
 pub fn check_book(text: Str, width: Int, height: Int, count: Int) {
