@@ -1,25 +1,42 @@
 // Follows a puzzle's printed steps with a pencil, and takes nothing in them on trust.
-import ./phrases { blanks, choices, items, unreadable }
+import ./phrases { blanks, choices, number, unreadable }
+import ./reasons { Question, by_arithmetic }
 import ./worksheet { Figure, Line, Sheet, lines_of, lone_box, rows_of }
 
 const techniques: List<Text> = [
   "Arithmetic", "Bringing down", "Last digits", "Carries", "Size limits",
 ]
 
-data PrintedStep { technique: Text, sentences: List<Text> }
+data PrintedStep {
+  technique: Text,
+  opening: Text,
+  reminders: Text?,
+  reasons: List<Text>,
+  conclusion: Text,
+}
 
 // A heading has no full stop after its technique, so that runs into the step's first sentence.
+fn read_step(sentences: [Text]) -> PrintedStep {
+  first = sentences[0]
+  last = sentences[sentences.size - 1]
+  technique = techniques.first_where(name => first.starts_with(name)) else unreadable(first)
+  reminders = sentences[1].strip_prefix("We know that ")
+  first_reason = if reminders is none { 1 } else { 2 }
+  PrintedStep {
+    technique,
+    opening: first.trim_prefix("{technique} "),
+    reminders,
+    reasons: sentences[first_reason..sentences.size - 1],
+    conclusion: last.strip_prefix("So ") else unreadable(last),
+  }
+}
+
 fn split_steps(text: Str) -> List<PrintedStep> {
   sentences = text.trim_suffix(".").split_text(". ").map(sentence => copy sentence)
   numbers = sentences.filter_map(sentence => sentence.to_int())
   expect sentences[0] == "1" and numbers == List.filled_by(numbers.size, at => at + 1)
 
-  sentences[1..].split_where(sentence => sentence.to_int() is not none).map(step => {
-    technique = techniques.first_where(name => step[0].starts_with(name)) else unreadable(step[0])
-    var body = copy step
-    body[0] = step[0].trim_prefix("{technique} ")
-    PrintedStep { technique, sentences: body }
-  })
+  sentences[1..].split_where(sentence => sentence.to_int() is not none).map(step => read_step(step))
 }
 
 // Returns the line of working that a step begins with, which it has to quote as it stands.
@@ -40,48 +57,75 @@ fn shortlist(text: Str) -> (Text, List<Int>) {
   (box, choices(digits))
 }
 
-fn check_reminders(sentence: Str, sheet: Sheet) {
-  reminders = sentence.strip_prefix("We know that ") else return
-  for reminder in reminders.replace(" and that ", ", that ").split_text(", that ") {
+// Returns all that a step may rely on: the puzzle, the boxes that have been filled, and the
+// shortlists that it repeats.
+fn premises(reminders: Str?, sheet: Sheet, puzzle: Sheet) -> Sheet {
+  var known = puzzle
+  for box, digits in sheet.digits {
+    if sheet.is_filled(box) { known.digits[box] = digits }
+  }
+
+  listed = reminders else return known
+  for reminder in listed.replace(" and that ", ", that ").split_text(", that ") {
     (box, digits) = shortlist(reminder)
     expect digits == sheet.options(box)
+    known.digits[box] = digits
   }
+
+  known
 }
 
-// What a step concludes: the digits that are left for each of a figure's boxes.
-data Conclusion { figure: Figure, digits: List<List<Int>> }
+// The digits that a step leaves for a box.
+data Finding { box: Text, digits: List<Int> }
 
-fn read_conclusion(sentence: Str, technique: Str, line: Line) -> Conclusion {
-  some([name, value]) = blanks(sentence, "So _ is _") else unreadable(sentence)
-  if technique != "Arithmetic" {
-    return Conclusion { figure: lone_box(name), digits: [choices(value)] }
+fn follow_arithmetic(step: PrintedStep, line: Line, known: Sheet) -> List<Finding> {
+  some([name, value]) = blanks(step.conclusion, "_ is _") else unreadable(step.conclusion)
+  figure = line.figures().first_where(each => each.name == name) else unreadable(step.conclusion)
+  expect line.relation is :times | :plus
+  expect step.reasons.size == 1 and value.size == figure.boxes.size
+  expect by_arithmetic(step.reasons[0], line, figure, known) == number(value) * 10.pow(figure.zeros)
+  List.filled_by(value.size, at => Finding {
+    box: figure.boxes[at],
+    digits: [Int(value[at] - '0')],
+  })
+}
+
+fn follow_argument(step: PrintedStep, line: Line, known: Sheet) -> List<Finding> {
+  (box, digits) = shortlist(step.conclusion)
+  question = Question { line, box, sheet: known }
+  match step.technique {
+    "Bringing down" => expect step.reasons.is_empty() and question.by_bringing_down() == digits
+    "Size limits" => expect question.by_size(step.reasons) == digits
+    else => {}
   }
 
-  figure = line.figures().first_where(each => each.name == name) else unreadable(sentence)
-  expect value.size == figure.boxes.size
-  Conclusion { figure, digits: value.char_list().map(digit => choices("{digit}")) }
+  [Finding { box, digits }]
 }
 
 // A step has to rule something out, and can't bring back a digit that's already gone.
-fn pencil_in(conclusion: Conclusion, edit sheet: Sheet) {
-  before = copy sheet
-  for at, box in conclusion.figure.boxes {
-    expect conclusion.digits[at].all(digit => before.options(box).has(digit))
-    sheet.digits[box] = conclusion.digits[at].sorted()
+fn pencil_in(findings: [Finding], edit sheet: Sheet) {
+  expect findings.any(finding => finding.digits != sheet.options(finding.box))
+  for finding in findings {
+    expect finding.digits.all(digit => sheet.options(finding.box).has(digit))
+    sheet.digits[finding.box] = finding.digits
   }
-
-  expect sheet != before
 }
 
 // Checks that the steps lead from the drawing to the answer's rows.
 pub fn follow(drawing: [Text], text: Str, answer: [Text]) {
   lines = lines_of(drawing)
-  var sheet = Sheet(drawing)
+  puzzle = Sheet(drawing)
+  var sheet = copy puzzle
   for step in split_steps(text) {
-    line = quoted_line(step.sentences[0], lines, sheet)
-    check_reminders(step.sentences[1], sheet)
-    conclusion = read_conclusion(step.sentences[step.sentences.size - 1], step.technique, line)
-    pencil_in(conclusion, edit sheet)
+    line = quoted_line(step.opening, lines, sheet)
+    known = premises(step.reminders, sheet, puzzle)
+    findings = if step.technique == "Arithmetic" {
+      follow_arithmetic(step, line, known)
+    } else {
+      follow_argument(step, line, known)
+    }
+
+    pencil_in(findings, edit sheet)
   }
 
   expect rows_of(drawing).map(row => sheet.pattern(row)) == answer

@@ -134,3 +134,19 @@ pub fn Sheet.pattern(self, figure: Figure) -> Text {
   digits = figure.boxes.map(box => if @options(box) is [digit] { "{digit}" } else { "□" })
   digits.join("") + "0".repeat(figure.zeros)
 }
+
+pub fn Sheet.supposing(self, box: Str, digit: Int) -> Sheet {
+  var supposed = self
+  supposed.digits[box] = [digit]
+  supposed
+}
+
+fn Figure.value(self, digit_in: fn(Str) -> Int) -> Int {
+  var value = 0
+  for box in @boxes { value = 10 * value + digit_in(box) }
+  value * 10.pow(@zeros)
+}
+
+pub fn Sheet.least(self, figure: Figure) -> Int { figure.value(box => @options(box)[0]) }
+
+pub fn Sheet.most(self, figure: Figure) -> Int { figure.value(box => @options(box).reversed()[0]) }
