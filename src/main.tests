@@ -88,3 +88,11 @@ test "a proofreader finds no fault in a long book" with scenarios {
     proofreader.check_book(outcome.stdout, width: 40, height: 30, count: 60)
   })
 }
+
+test "the steps allow for a hidden remainder of 0" with scenarios {
+  with_tool(() => {
+    outcome = run_command("--seed 4 --count 2 --difficulty hard --width 21 --height 18")
+    expect outcome.stdout.contains("70 + 0 = 70")
+    proofreader.check_book(outcome.stdout, width: 21, height: 18, count: 2)
+  })
+}

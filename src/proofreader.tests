@@ -35,32 +35,6 @@ fn drawings_in(pages: [Page], title: Str) -> List<List<Text>> {
   drawings
 }
 
-// Checks each calculation, such as "7 × 6 = 42", that has no box or letter in it.
-fn check_calculations(words: [Text]) {
-  for equals, word in words {
-    if word != "=" { continue }
-    var start = equals - 1
-    while start >= 2 and words[start - 1] is "+" | "−" | "×" | "÷" { start -= 2 }
-    values = words[start..equals + 2].filter_map(each => each.to_int())
-    if 2 * values.size != equals + 3 - start { continue }
-
-    var value = values[0]
-    for operand in values[1..values.size - 1] {
-      match words[start + 1] {
-        "+" => value += operand
-        "−" => value -= operand
-        "×" => value *= operand
-        else => {
-          expect value % operand == 0
-          value /= operand
-        }
-      }
-    }
-
-    expect value == values[values.size - 1]
-  }
-}
-
 fn check_puzzle(puzzle: [Text], steps: [List<Text>], answer: [Text]) {
   answer_rows = read_numbers(answer).map(number => number.pattern)
   expect solutions(puzzle) == [answer_rows.filter_map(row => row.to_int())]
@@ -73,12 +47,7 @@ fn check_puzzle(puzzle: [Text], steps: [List<Text>], answer: [Text]) {
   }
 
   expect steps[1] == puzzle
-  text = steps[2..].map(block => block.join(" ")).join(" ")
-  for sentence in text.split('.') {
-    check_calculations(sentence.replace(",", "").words().map(word => copy word))
-  }
-
-  reader.follow(puzzle, text, answer_rows)
+  reader.follow(puzzle, steps[2..].map(block => block.join(" ")).join(" "), answer_rows)
 }
 
 pub fn check_book(text: Str, width: Int, height: Int, count: Int) {

@@ -1,4 +1,5 @@
 // Follows a puzzle's printed steps with a pencil, and takes nothing in them on trust.
+import ./column_reasons { by_carries, by_last_digits }
 import ./phrases { blanks, choices, number, unreadable }
 import ./reasons { Question, by_arithmetic }
 import ./worksheet { Figure, Line, Sheet, lines_of, lone_box, rows_of }
@@ -93,12 +94,15 @@ fn follow_arithmetic(step: PrintedStep, line: Line, known: Sheet) -> List<Findin
 fn follow_argument(step: PrintedStep, line: Line, known: Sheet) -> List<Finding> {
   (box, digits) = shortlist(step.conclusion)
   question = Question { line, box, sheet: known }
-  match step.technique {
-    "Bringing down" => expect step.reasons.is_empty() and question.by_bringing_down() == digits
-    "Size limits" => expect question.by_size(step.reasons) == digits
-    else => {}
+  left = match (step.technique[..], line.relation) {
+    ("Bringing down", :copied) if step.reasons.is_empty() => question.by_bringing_down()
+    ("Last digits", :times | :plus) => by_last_digits(question, step.reasons)
+    ("Carries", :times | :plus) => by_carries(question, step.reasons)
+    ("Size limits", :times | :plus | :less_than) => question.by_size(step.reasons)
+    else => unreadable("{step.technique} {step.opening}")
   }
 
+  expect digits == left
   [Finding { box, digits }]
 }
 

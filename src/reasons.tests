@@ -1,17 +1,17 @@
 // Checks that each reason that a step gives is true, and works out what follows from it.
-import ./phrases { blanks, choices, items, number, unreadable }
+import ./phrases { blanks, items, number, unreadable }
 import ./worksheet { Figure, Line, Relation, Sheet }
 
-fn sign(relation: Relation) -> Text {
+pub fn sign(relation: Relation) -> Text {
   if relation is :times { " × " } else { " + " }
 }
 
-fn combined(relation: Relation, values: [Int]) -> Int {
+pub fn combined(relation: Relation, values: [Int]) -> Int {
   if relation is :times { values[0] * values[1] } else { values.sum() }
 }
 
 // Checks that a calculation such as "307 × 6 = 1842" is of these operands, and returns its result.
-fn calculation(text: Str, relation: Relation, operands: [Int]) -> Int {
+pub fn calculation(text: Str, relation: Relation, operands: [Int]) -> Int {
   some([left, right]) = blanks(text, "_ = _") else unreadable(text)
   expect left.split_text(sign(relation)).map(operand => number(operand)) == operands
   expect number(right) == combined(relation, operands)
@@ -135,6 +135,6 @@ pub fn Question.by_size(self, sentences: [Text]) -> List<Int> {
 
 pub fn Question.by_bringing_down(self) -> List<Int> {
   boxes = @line.figures().flat_map(figure => figure.boxes)
-  expect @line.relation is :copied and boxes.has(@box)
+  expect boxes.has(@box)
   @sheet.options(@box).filter(digit => boxes.all(box => @sheet.options(box).has(digit)))
 }

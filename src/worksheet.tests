@@ -106,6 +106,7 @@ pub fn lines_of(drawing: [Text]) -> List<Line> {
 // The digits that each box may hold, in rising order.
 pub data Sheet { digits: Map<Text, List<Int>> }
 
+// A reader may think that a lone box could be 0, so the steps have to rule that out too.
 pub fn Sheet.new(drawing: [Text]) -> Sheet {
   numbers = read_numbers(drawing)
   var digits = Map<Text, List<Int>>()
@@ -113,7 +114,7 @@ pub fn Sheet.new(drawing: [Text]) -> Sheet {
     for at, box in row.boxes {
       shown = numbers[index].pattern[at]
       digits[box] = [0, 1, 2, 3, 4, 5, 6, 7, 8, 9].filter(digit => if shown == '?' {
-        digit > 0 or at > 0
+        digit > 0 or at > 0 or row.boxes.size == 1
       } else {
         digit == Int(shown - '0')
       })
