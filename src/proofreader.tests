@@ -1,6 +1,7 @@
 // Checks a printed book as a careful reader would, from its text alone.
 import ./brute_force { is_aligned, read_numbers, solutions }
-import ./reader
+import ./phrases { blanks, choices, unreadable }
+import ./reader { Finding, Move }
 
 data Page { title: Text, blocks: List<List<Text>> }
 
@@ -35,7 +36,41 @@ fn drawings_in(pages: [Page], title: Str) -> List<List<Text>> {
   drawings
 }
 
-fn check_puzzle(puzzle: [Text], steps: [List<Text>], answer: [Text]) {
+fn unwrapped(blocks: [List<Text>]) -> Text { blocks.map(block => block.join(" ")).join(" ") }
+
+// Returns each puzzle's hint from a section.
+fn hints_in(pages: [Page], title: Str) -> List<Text> {
+  entries = unwrapped(blocks_in(pages, title)).split_text("Puzzle ").map(entry => copy entry.trim())
+  expect entries[0] == ""
+  List.filled_by(
+    entries.size - 1,
+    at => copy (entries[at + 1].strip_prefix("{at + 1} ") else unreadable(entries[at + 1])),
+  )
+}
+
+// It points to the first step that takes thought, and says whether any come before that.
+fn check_small_hint(hint: Str, moves: [Move]) {
+  first = moves.filter(move => not move.is_direct)[0]
+  opening = if moves[0].is_direct {
+    "Fill in what you can work out directly. Then look at"
+  } else {
+    "Start with"
+  }
+
+  expect hint == "{opening} {first.line_name}, and think about {first.technique.lower_ascii()}."
+}
+
+// Its route has each box that's filled by more than arithmetic, in the order of the steps.
+fn check_bigger_hint(hint: Str, moves: [Move]) {
+  some([route, box, digit]) =
+    blanks(hint, "Find _. The rest is arithmetic. To start you off, _ is _.") else unreadable(hint)
+  stops = moves.filter(move => not move.is_direct and move.findings[0].digits.size == 1)
+  expect route.split_text(", then ").map(stop => copy stop)
+    == stops.map(move => "{move.findings[0].box} by {move.technique.lower_ascii()}")
+  expect stops[0].findings == [Finding { box, digits: choices(digit) }]
+}
+
+fn check_puzzle(puzzle: [Text], steps: [List<Text>], answer: [Text]) -> List<Move> {
   answer_rows = read_numbers(answer).map(number => number.pattern)
   expect solutions(puzzle) == [answer_rows.filter_map(row => row.to_int())]
   expect is_aligned(puzzle) and is_aligned(answer)
@@ -47,7 +82,7 @@ fn check_puzzle(puzzle: [Text], steps: [List<Text>], answer: [Text]) {
   }
 
   expect steps[1] == puzzle
-  reader.follow(puzzle, steps[2..].map(block => block.join(" ")).join(" "), answer_rows)
+  reader.follow(puzzle, unwrapped(steps[2..]), answer_rows)
 }
 
 pub fn check_book(text: Str, width: Int, height: Int, count: Int) {
@@ -55,7 +90,14 @@ pub fn check_book(text: Str, width: Int, height: Int, count: Int) {
   puzzles = drawings_in(pages, "Puzzles")
   answers = drawings_in(pages, "Answers")
   expect puzzles.size == count and Set.of(answers).size == count
+
+  small_hints = hints_in(pages, "Small hints")
+  bigger_hints = hints_in(pages, "Bigger hints")
+  expect small_hints.size == count and bigger_hints.size == count
+
   for at, puzzle in puzzles {
-    check_puzzle(puzzle, blocks_in(pages, "Steps for {at + 1}"), answers[at])
+    moves = check_puzzle(puzzle, blocks_in(pages, "Steps for {at + 1}"), answers[at])
+    check_small_hint(small_hints[at], moves)
+    check_bigger_hint(bigger_hints[at], moves)
   }
 }

@@ -77,7 +77,7 @@ fn premises(reminders: Str?, sheet: Sheet, puzzle: Sheet) -> Sheet {
 }
 
 // The digits that a step leaves for a box.
-data Finding { box: Text, digits: List<Int> }
+pub data Finding { box: Text, digits: List<Int> }
 
 fn follow_arithmetic(step: PrintedStep, line: Line, known: Sheet) -> List<Finding> {
   some([name, value]) = blanks(step.conclusion, "_ is _") else unreadable(step.conclusion)
@@ -115,11 +115,14 @@ fn pencil_in(findings: [Finding], edit sheet: Sheet) {
   }
 }
 
+// A step that has been checked. It's direct if it only works out a number or copies a digit.
+pub data Move { technique: Text, line_name: Text, is_direct: Bool, findings: List<Finding> }
+
 // Checks that the steps lead from the drawing to the answer's rows.
-pub fn follow(drawing: [Text], text: Str, answer: [Text]) {
+pub fn follow(drawing: [Text], text: Str, answer: [Text]) -> List<Move> {
   lines = lines_of(drawing)
   puzzle = Sheet(drawing)
-  var sheet = copy puzzle
+  var sheet = copy puzzle, moves = List<Move>()
   for step in split_steps(text) {
     line = quoted_line(step.opening, lines, sheet)
     known = premises(step.reminders, sheet, puzzle)
@@ -129,8 +132,13 @@ pub fn follow(drawing: [Text], text: Str, answer: [Text]) {
       follow_argument(step, line, known)
     }
 
+    is_copy =
+      line.relation is :copied and line.figures().any(each => sheet.is_filled(each.boxes[0]))
+    is_direct = step.technique == "Arithmetic" or is_copy
+    moves.push(Move { technique: step.technique, line_name: line.name, is_direct, findings })
     pencil_in(findings, edit sheet)
   }
 
   expect rows_of(drawing).map(row => sheet.pattern(row)) == answer
+  moves
 }

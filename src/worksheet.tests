@@ -25,15 +25,23 @@ pub fn rows_of(drawing: [Text]) -> List<Figure> {
 
 pub type Relation = times | plus | copied | less_than
 
-// One line of the working. A step that uses it begins with `opening`, which has a _ for each
-// figure.
-pub data Line { opening: Text, relation: Relation, operands: List<Figure>, total: Figure }
+// One line of the working. A small hint calls it by its name, and a step that uses it begins with
+// its opening, which has a _ for each figure.
+pub data Line {
+  name: Text,
+  opening: Text,
+  relation: Relation,
+  operands: List<Figure>,
+  total: Figure,
+}
 
 pub fn Line.figures(self) -> List<Figure> { @operands + [@total] }
 
 fn product(base: Figure, factor: Str, total: Figure) -> Line {
+  name = "{base.name} × {factor} = {total.name}"
   Line {
-    opening: "{base.name} × {factor} = {total.name} reads _ × _ = _",
+    name,
+    opening: "{name} reads _ × _ = _",
     relation: :times,
     operands: [base, lone_box(factor)],
     total,
@@ -48,6 +56,7 @@ fn multiplication_lines(rows: [Figure]) -> List<Line> {
   }
 
   lines.push(Line {
+    name: "the addition",
     opening: "The addition reads {operands.map(_ => "_").join(" + ")} = _",
     relation: :plus,
     operands,
@@ -69,6 +78,7 @@ fn division_lines(rows: [Figure]) -> List<Line> {
       left = next.start(next.boxes.size - 1)
       target = next.boxes[next.boxes.size - 1]
       lines.push(Line {
+        name: "the digit brought down to row {next.name}",
         opening: "{source} is brought down to {target}",
         relation: :copied,
         operands: [lone_box(source)],
@@ -78,6 +88,7 @@ fn division_lines(rows: [Figure]) -> List<Line> {
 
     lines.push(product(divisor, factor, taken))
     lines.push(Line {
+      name: "the subtraction of row {taken.name}",
       opening: "Adding {taken.name} back to its remainder gives _ + _ = _",
       relation: :plus,
       operands: [taken, left],
@@ -85,6 +96,7 @@ fn division_lines(rows: [Figure]) -> List<Line> {
     })
 
     lines.push(Line {
+      name: "the remainder in row {next.name}",
       opening: "The remainder in row {next.name}, _, must be less than the divisor, _",
       relation: :less_than,
       operands: [left],
