@@ -1,5 +1,7 @@
 // These tests run the real main on a simulated machine.
 import server/scenarios { CommandResult, run_command }
+import ./brute_force { is_multiplication }
+import ./levels
 import ./proofreader
 
 fn with_tool(scene: fn()) { scenarios.run(main, autostart: false, scene) }
@@ -21,6 +23,16 @@ test "the book has the operations that were chosen" with scenarios {
       expect text.contains("The addition") == (operations != "division")
       expect text.contains("│") == (operations != "multiplication")
     }
+  })
+}
+
+test "by default, there are six medium puzzles of both kinds, on pages of 40 by 30" with scenarios {
+  with_tool(() => {
+    text = run_command("--seed 2").stdout
+    puzzles = proofreader.check_book(text, :medium, width: 40, height: 30, count: 6)
+    expect puzzles.map(puzzle => is_multiplication(puzzle.drawing))
+      == [true, false, true, false, true, false]
+    expect text == run_command("--seed 2 --width 40 --height 30").stdout
   })
 }
 
@@ -48,7 +60,7 @@ test "a page may be as large as a number can be" with scenarios {
   with_tool(() => {
     huge = Int.max_value()
     outcome = run_command("--seed {huge} --count 2 --width {huge} --height {huge}")
-    proofreader.check_book(outcome.stdout, width: huge, height: huge, count: 2)
+    _ = proofreader.check_book(outcome.stdout, :medium, width: huge, height: huge, count: 2)
   })
 }
 
@@ -68,14 +80,14 @@ test "a proofreader finds no fault in a book" (
       "--seed {seed} --count 2 --difficulty {difficulty.name} --width {width} --height {height}"
     )
     expect outcome.exit_code == 0
-    proofreader.check_book(outcome.stdout, width, height, count: 2)
+    _ = proofreader.check_book(outcome.stdout, difficulty, width, height, count: 2)
   })
 }
 
 test "a proofreader finds no fault on the smallest page of all" with scenarios {
   with_tool(() => {
     outcome = run_command("--seed 1 --count 20 --operations multiplication --width 16 --height 13")
-    proofreader.check_book(outcome.stdout, width: 16, height: 13, count: 20)
+    _ = proofreader.check_book(outcome.stdout, :medium, width: 16, height: 13, count: 20)
   })
 }
 
@@ -85,7 +97,13 @@ test "a proofreader finds no fault in a long book" with scenarios {
   difficulty = each(Difficulty.all)
   with_tool(() => {
     outcome = run_command("--seed 1 --count 60 --difficulty {difficulty.name}")
-    proofreader.check_book(outcome.stdout, width: 40, height: 30, count: 60)
+    puzzles = proofreader.check_book(outcome.stdout, difficulty, width: 40, height: 30, count: 60)
+
+    // A long book also reaches each limit of its level.
+    expect Set.of(puzzles.map(puzzle => levels.size_of(puzzle.drawing)))
+      == Set.of(levels.sizes(difficulty))
+    expect levels.longest_shortlist(puzzles.flat_map(puzzle => puzzle.moves))
+      == if difficulty is :hard { 4 } else { 1 }
   })
 }
 
@@ -93,6 +111,6 @@ test "the steps allow for a hidden remainder of 0" with scenarios {
   with_tool(() => {
     outcome = run_command("--seed 4 --count 2 --difficulty hard --width 21 --height 18")
     expect outcome.stdout.contains("70 + 0 = 70")
-    proofreader.check_book(outcome.stdout, width: 21, height: 18, count: 2)
+    _ = proofreader.check_book(outcome.stdout, :hard, width: 21, height: 18, count: 2)
   })
 }

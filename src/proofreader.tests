@@ -1,5 +1,7 @@
 // Checks a printed book as a careful reader would, from its text alone.
 import ./brute_force { is_aligned, read_numbers, solutions }
+import ./difficulty { Difficulty }
+import ./levels { check_level }
 import ./phrases { blanks, choices, unreadable }
 import ./reader { Finding, Move }
 
@@ -85,7 +87,15 @@ fn check_puzzle(puzzle: [Text], steps: [List<Text>], answer: [Text]) -> List<Mov
   reader.follow(puzzle, unwrapped(steps[2..]), answer_rows)
 }
 
-pub fn check_book(text: Str, width: Int, height: Int, count: Int) {
+pub data Checked { drawing: List<Text>, moves: List<Move> }
+
+pub fn check_book(
+  text: Str,
+  difficulty: Difficulty,
+  width: Int,
+  height: Int,
+  count: Int,
+) -> List<Checked> {
   pages = read_pages(text, width, height)
   puzzles = drawings_in(pages, "Puzzles")
   answers = drawings_in(pages, "Answers")
@@ -95,9 +105,14 @@ pub fn check_book(text: Str, width: Int, height: Int, count: Int) {
   bigger_hints = hints_in(pages, "Bigger hints")
   expect small_hints.size == count and bigger_hints.size == count
 
+  var checked = List<Checked>()
   for at, puzzle in puzzles {
     moves = check_puzzle(puzzle, blocks_in(pages, "Steps for {at + 1}"), answers[at])
     check_small_hint(small_hints[at], moves)
     check_bigger_hint(bigger_hints[at], moves)
+    check_level(puzzle, moves, difficulty)
+    checked.push(Checked { drawing: puzzle, moves })
   }
+
+  checked
 }
