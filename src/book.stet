@@ -4,7 +4,7 @@ import ./difficulty { Difficulty, Shape }
 import ./drawing { box }
 import ./facts { Digit }
 import ./hints
-import ./pages { Block, PageSize, Section, margin_lines }
+import ./pages { Block, Page, PageSize, Section, margin_lines }
 import ./prose { wrap }
 import ./puzzles { Puzzle }
 import ./setter { Setter }
@@ -140,8 +140,7 @@ fn sections(puzzles: [Puzzle], page: PageSize) -> List<Section> {
   all
 }
 
-// Returns the lines of each page.
-pub fn make(request: Request) -> List<List<Text>> {
+pub fn make(request: Request) -> List<Page> {
   claim if succeeds {
     every page in result { pages.fits(page, request.page) }
   }

@@ -7,7 +7,7 @@ const request = Request {
 }
 
 test "the hints come between the puzzles and the answers, smallest first" {
-  var titles = make(request).map(page => page[0])
+  var titles = make(request).map(page => page.lines[0])
   titles.dedup()
   expect titles == [
     "How to play", "Puzzles", "Small hints", "Bigger hints", "Steps for 1", "Steps for 2",

@@ -3,7 +3,7 @@ import cli
 import io
 import ./book { Refusal, Request }
 import ./difficulty { Difficulty }
-import ./pages { Misfit, PageSize }
+import ./pages { Misfit, Page, PageSize }
 import ./sums { Operation }
 
 const form_feed = "\u{c}"
@@ -42,11 +42,11 @@ fn report_refusal(refusal: Refusal) -> u8 {
   }
 }
 
-fn print_pages(printed: [List<Text>]) {
+fn print_pages(printed: [Page]) {
   io.with_stdout(add => {
-    for at, lines in printed {
+    for at, page in printed {
       if at > 0 { add(form_feed) }
-      for line in lines { add("{line}\n") }
+      for line in page.lines { add("{line}\n") }
     }
   })
 }

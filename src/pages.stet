@@ -46,39 +46,94 @@ fn paginate(blocks: [Block], room: Int) -> List<List<Block>> {
   pages
 }
 
-fn page_lines(title: Str, blocks: [Block], number: Int, size: PageSize) -> List<Text> {
-  proved require spaced_height(blocks) <= size.height - margin_lines + 1
-  claim result.size <= size.height
+// The lines of a page, and for proofs, the part of a section that they show.
+pub type Page { pub readonly lines: List<Text>, pub readonly shows: ProofOnly<Section> }
+  // Below its heading, a page has just its blocks. Each is whole, and has a blank line after it.
+  claim @lines.size >= 3 and @lines[0] == @shows.title and @lines[3..] == spaced(@shows.blocks)
+
+pub spec fn spaced(blocks: [Block]) -> [Text] { blocks.flat_map(block => block + [""]) }
+
+fn Page.new(title: Str, blocks: [Block], number: Int) -> Page {
+  claim result.shows.title == title and result.shows.blocks == blocks
+  claim result.lines.size == 3 + spaced_height(blocks)
 
   var lines: List<Text> = [title, "Page {number}", ""]
   for at, block in blocks {
     invariant lines.size == 3 + spaced_height(blocks[..at])
+    invariant lines.size >= 3 and lines[0] == title and lines[3..] == spaced(blocks[..at])
 
     lines.extend(block)
     lines.push("")
   }
 
-  lines
+  Page { lines, shows: proof_only(Section { title, blocks }) }
 }
 
-pub spec fn fits(page: [Text], size: PageSize) -> Bool {
-  page.size <= size.height and every line in page { line.char_count() <= size.width }
+pub spec fn fits(page: Page, size: PageSize) -> Bool {
+  page.lines.size <= size.height and every line in page.lines { line.char_count() <= size.width }
 }
 
-// Returns the lines of each page. It fails rather than wrap a line or split a block.
-pub fn lay_out(sections: [Section], size: PageSize) -> List<List<Text>> {
+// The blocks of all the sections that have this title, in order.
+pub spec fn blocks_under(title: Str, sections: [Section]) -> [Block] {
+  sections.flat_map(section => if section.title == title { section.blocks } else { [] })
+}
+
+// The blocks on all the pages that have this title, in order.
+pub spec fn printed_under(title: Str, pages: [Page]) -> [Block] {
+  pages.flat_map(page => if page.shows.title == title { page.shows.blocks } else { [] })
+}
+
+// Fails rather than wrap a line or split a block.
+pub fn lay_out(sections: [Section], size: PageSize) -> List<Page> {
   claim if succeeds {
     every page in result { fits(page, size) }
   }
 
-  var pages = List<List<Text>>()
-  for section in sections {
-    for blocks in paginate(section.blocks, size.height - margin_lines) {
-      lines = page_lines(section.title, blocks, pages.size + 1, size)
-      if lines.any(line => line.char_count() > size.width) { fail Misfit.too_wide }
-      pages.push(lines)
+  // No block is lost, repeated, split or out of turn, and each is under its section's title.
+  claim if succeeds {
+    result.flat_map(page => page.shows.blocks) == sections.flat_map(section => section.blocks)
+  }
+
+  claim if succeeds {
+    every title: Text {
+      printed_under(title, result) == blocks_under(title, sections)
     }
   }
 
+  var pages = List<Page>()
+  for at, section in sections {
+    invariant pages.flat_map(page => page.shows.blocks)
+      == sections[..at].flat_map(done => done.blocks)
+    invariant every title: Text {
+      printed_under(title, pages) == blocks_under(title, sections[..at])
+    }
+
+    add_section(edit pages, section, size)
+  }
+
   pages
+}
+
+fn add_section(edit pages: List<Page>, section: Section, size: PageSize) {
+  proved require every page in pages { fits(page, size) }
+  claim every page in pages { fits(page, size) }
+  claim if succeeds { continues(pages, old pages, section.title, section.blocks) }
+
+  dealt = paginate(section.blocks, size.height - margin_lines)
+  for at, blocks in dealt {
+    invariant continues(pages, old pages, section.title, dealt[..at].flat_map(page => page))
+
+    page = Page(section.title, blocks, pages.size + 1)
+    if page.lines.any(line => line.char_count() > size.width) { fail Misfit.too_wide }
+    pages.push(page)
+  }
+}
+
+// Says that the pages show what the earlier ones did, and then these blocks under this title.
+spec fn continues(pages: [Page], earlier: [Page], title: Str, blocks: [Block]) -> Bool {
+  pages.flat_map(page => page.shows.blocks) == earlier.flat_map(page => page.shows.blocks) + blocks
+    and every other: Text {
+      printed_under(other, pages)
+        == printed_under(other, earlier) + if other == title { blocks } else { [] }
+    }
 }

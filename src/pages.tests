@@ -2,7 +2,7 @@ const small = PageSize { width: 6, height: 8 }
 
 test "a block that doesn't fit moves whole to the next page" {
   section = Section { title: "Title", blocks: [["a"], ["b", "b"], ["c"], ["d", "d", "d"]] }
-  expect lay_out([section], small) == [
+  expect lay_out([section], small).map(page => page.lines) == [
     ["Title", "Page 1", "", "a", "", "b", "b", ""],
     ["Title", "Page 2", "", "c", ""],
     ["Title", "Page 3", "", "d", "d", "d", ""],
@@ -14,10 +14,11 @@ test "a section starts a new page" {
     [Section { title: "One", blocks: [["a"]] }, Section { title: "Two", blocks: [["b"]] }],
     small,
   )
-  expect pages.map(page => "{page[0]} {page[3]} {page[1]}") == ["One a Page 1", "Two b Page 2"]
+  expect pages.map(page => "{page.lines[0]} {page.lines[3]} {page.lines[1]}")
+    == ["One a Page 1", "Two b Page 2"]
 }
 
-fn lay_out_one(block: Block) -> List<List<Text>> {
+fn lay_out_one(block: Block) -> List<Page> {
   lay_out([Section { title: "", blocks: [block] }], small)
 }
 
