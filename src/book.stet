@@ -4,7 +4,7 @@ import ./difficulty { Difficulty, Shape }
 import ./drawing { box }
 import ./facts { Digit }
 import ./hints
-import ./pages { Block, Page, PageSize, Section, margin_lines }
+import ./pages { Block, Page, PageSize, Section, blocks_under, margin_lines, printed_under }
 import ./prose { wrap }
 import ./puzzles { Puzzle }
 import ./setter { Setter }
@@ -35,6 +35,14 @@ fn sum_block(number: Int, form: Form, shown: [Digit?]) -> Block {
   var lines: Block = ["Puzzle {number}", ""]
   lines.append(drawing.draw(form, shown))
   lines
+}
+
+fn question_block(number: Int, puzzle: Puzzle) -> Block {
+  sum_block(number, puzzle.form, puzzle.shown)
+}
+
+fn answer_block(number: Int, puzzle: Puzzle) -> Block {
+  sum_block(number, puzzle.form, puzzle.answer.map(digit => some(digit)))
 }
 
 fn largest_sum(shape: Shape) -> Sum {
@@ -76,6 +84,8 @@ fn Request.smallest_page(self) -> PageSize {
 }
 
 fn set_puzzles(request: Request) -> List<Puzzle> {
+  claim if succeeds { result.size == max(request.count, 0) }
+
   shapes = request.operations.map(operation => request.shapes(operation))
   if shapes.any(choices => choices.is_empty()) {
     fail Refusal.page_too_small(request.smallest_page())
@@ -100,6 +110,8 @@ fn hint_section(
   page: PageSize,
   hint: fn(Puzzle) -> Text,
 ) -> Section {
+  claim result.title == title
+
   var blocks = List<Block>()
   for at, puzzle in puzzles {
     blocks += paragraph(wrap("Puzzle {at + 1}", page.width) + wrap(hint(puzzle), page.width), page)
@@ -108,21 +120,48 @@ fn hint_section(
   Section { title, blocks }
 }
 
+fn steps_title(number: Int) -> Text {
+  claim result != "Puzzles" and result != "Answers"
+
+  "Steps for {number}"
+}
+
 // The puzzle is drawn again, so that the reader can fill it in without turning back.
 fn steps_section(number: Int, puzzle: Puzzle, page: PageSize) -> Section {
-  var blocks: List<Block> = [sum_block(number, puzzle.form, puzzle.shown)]
+  claim result.title == steps_title(number)
+  claim result.blocks.first() == question_block(number, puzzle)
+
+  var blocks: List<Block> = [question_block(number, puzzle)]
   for step in hints.worked_steps(puzzle) {
     blocks += paragraph(wrap(step.heading, page.width) + wrap(step.text, page.width), page)
   }
 
-  Section { title: "Steps for {number}", blocks }
+  Section { title: steps_title(number), blocks }
 }
 
 fn sections(puzzles: [Puzzle], page: PageSize) -> List<Section> {
+  claim blocks_under("Puzzles", result).size == puzzles.size
+  claim blocks_under("Answers", result).size == puzzles.size
+  claim every at, puzzle in puzzles {
+    blocks_under("Puzzles", result)[at] == question_block(at + 1, puzzle)
+      and blocks_under("Answers", result)[at] == answer_block(at + 1, puzzle)
+      and blocks_under(steps_title(at + 1), result).has(question_block(at + 1, puzzle))
+  }
+
   var questions = List<Block>(), answers = List<Block>(), steps = List<Section>()
   for at, puzzle in puzzles {
-    questions.push(sum_block(at + 1, puzzle.form, puzzle.shown))
-    answers.push(sum_block(at + 1, puzzle.form, puzzle.answer.map(digit => some(digit))))
+    invariant questions.size == at and answers.size == at and steps.size == at
+    invariant every done in 0..at {
+      questions[done] == question_block(done + 1, puzzles[done])
+        and answers[done] == answer_block(done + 1, puzzles[done])
+        and steps[done].title == steps_title(done + 1)
+        and steps[done].blocks.has(questions[done])
+    }
+
+    invariant blocks_under("Puzzles", steps) == [] and blocks_under("Answers", steps) == []
+
+    questions.push(question_block(at + 1, puzzle))
+    answers.push(answer_block(at + 1, puzzle))
     steps.push(steps_section(at + 1, puzzle, page))
   }
 
@@ -135,14 +174,45 @@ fn sections(puzzles: [Puzzle], page: PageSize) -> List<Section> {
     hint_section("Small hints", puzzles, page, hints.small_hint),
     hint_section("Bigger hints", puzzles, page, hints.bigger_hint),
   ]
+  spec front = all
+  prove blocks_under("Puzzles", front) == front[1].blocks and blocks_under("Answers", front) == []
   all.append(steps)
+  prove blocks_under("Puzzles", all) == front[1].blocks and blocks_under("Answers", all) == []
   all.push(Section { title: "Answers", blocks: answers })
+  prove blocks_under("Puzzles", all) == front[1].blocks
+  prove blocks_under("Answers", all) == all[all.size - 1].blocks
+  prove every at in 0..puzzles.size {
+    blocks_under(all[4 + at].title, all).has(front[1].blocks[at])
+  } by {
+    block_is_under_title(all, 4 + at, front[1].blocks[at])
+  }
+
   all
+}
+
+proof fn block_is_under_title(all: [Section], at: Int, block: Block) {
+  require 0 <= at < all.size, all[at].blocks.has(block)
+  claim blocks_under(all[at].title, all).has(block)
 }
 
 pub fn make(request: Request) -> List<Page> {
   claim if succeeds {
     every page in result { pages.fits(page, request.page) }
+  }
+
+  // It has as many puzzles as were asked for. Each is whole on one page, and so are its answer and
+  // the copy that goes with its steps.
+  claim if succeeds {
+    any puzzles: [Puzzle] {
+      puzzles.size == max(request.count, 0)
+        and printed_under("Puzzles", result).size == puzzles.size
+        and printed_under("Answers", result).size == puzzles.size
+        and every at, puzzle in puzzles {
+          printed_under("Puzzles", result)[at] == question_block(at + 1, puzzle)
+            and printed_under("Answers", result)[at] == answer_block(at + 1, puzzle)
+            and printed_under(steps_title(at + 1), result).has(question_block(at + 1, puzzle))
+        }
+    }
   }
 
   pages.lay_out(sections(set_puzzles(request), request.page), request.page)
