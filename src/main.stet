@@ -42,16 +42,36 @@ fn report_refusal(refusal: Refusal) -> u8 {
   }
 }
 
+spec fn page_text(page: Page) -> [u8] { page.lines.flat_map(line => "{line}\n".bytes) }
+
+spec fn book_text(printed: [Page]) -> [u8] {
+  first = printed.first() else return []
+  page_text(first) + printed[1..].flat_map(page => form_feed.bytes + page_text(page))
+}
+
 fn print_pages(printed: [Page]) {
+  claim if succeeds { io.printed() == book_text(printed) }
+
   io.with_stdout(add => {
-    for at, page in printed {
-      if at > 0 { add(form_feed) }
+    first = printed.first() else return
+    for line in first.lines { add("{line}\n") }
+    for page in printed[1..] {
+      add(form_feed)
       for line in page.lines { add("{line}\n") }
     }
   })
 }
 
 fn main() -> u8 {
+  // Only the pages that were made are printed, and the command succeeds only if they all were.
+  claim before print_pages(printed) {
+    any book.make(_) returned made { made == printed }
+  }
+
+  claim if result == 0 {
+    after book.make(_) returned _ { print_pages returned _ }
+  }
+
   options = cli.read<Options>("missing-digits") catch e { return cli.report(e) }
 
   // A fresh seed is short, so that it's easy to write down.

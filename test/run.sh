@@ -12,3 +12,11 @@ code=0
 [ "$code" = 1 ]
 [ ! -s book ]
 grep -q 'found only [0-9]* different puzzles' err
+
+# A book that can't be written isn't reported as a success.
+if [ -w /dev/full ]; then
+  code=0
+  "$PROGRAM" --seed 1 > /dev/full 2> err || code=$?
+  [ "$code" = 3 ]
+  grep -q 'the output is incomplete' err
+fi
