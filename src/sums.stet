@@ -10,7 +10,80 @@ pub data Row { number: Number, column: Place }
 // - A multiplication has the top number, the multiplier, the partial products and the result.
 // - A division has the quotient, the divisor and the dividend. Then, for each digit of the
 //   quotient, it has the partial product and what's left, with the next digit brought down.
-pub data Form { operation: Operation, rows: List<Row> = [], facts: List<Fact> = [] }
+pub type Form {
+  pub readonly operation: Operation,
+  pub readonly rows: List<Row>,
+  pub readonly facts: List<Fact>,
+}
+
+fn Form.new(operation: Operation, take rows: List<Row>) -> Form {
+  found = match operation {
+    :multiplication => multiplication_facts(rows)
+    :division => division_facts(rows)
+  }
+
+  Form { operation, rows, facts: found }
+}
+
+fn digit_cell(number: Number, place: Place) -> Cell {
+  number.cell_at(place) else panic("the number has a digit in this column")
+}
+
+fn product_fact(base: Number, factors: Number, place: Place, product: Number) -> Fact {
+  Fact { kind: :product, terms: [base], factor: digit_cell(factors, place), total: product }
+}
+
+fn multiplication_facts(rows: [Row]) -> List<Fact> {
+  top = rows[0].number
+  multiplier = rows[1].number
+  products = List.filled_by(
+    multiplier.size,
+    place => product_fact(top, multiplier, place, rows[2 + place].number),
+  )
+  terms =
+    List.filled_by(multiplier.size, place => Number { ..rows[2 + place].number, shift: place })
+  products + [Fact { kind: :addition, terms, total: rows[2 + multiplier.size].number }]
+}
+
+// Returns a number's first digits, as far as a column.
+fn start_of(number: Number, place: Place) -> Number {
+  Number { ..number, size: number.size - place }
+}
+
+fn lone_digit(number: Number, place: Place) -> Number {
+  Number { first: digit_cell(number, place), size: 1 }
+}
+
+// Returns the facts for one digit of the quotient, counting from the left.
+fn stage_facts(rows: [Row], stage: Size) -> List<Fact> {
+  quotient = rows[0].number
+  divisor = rows[1].number
+  dividend = rows[2].number
+  column = quotient.size - 1 - stage
+
+  // The part of the dividend, or the later row, that the product is taken from.
+  current = if stage == 0 { start_of(dividend, column) } else { rows[2 + 2 * stage].number }
+  product = rows[3 + 2 * stage].number
+  next = rows[4 + 2 * stage].number
+  left = if column == 0 { next } else { start_of(next, 1) }
+
+  taking_away: List<Fact> = [
+    product_fact(divisor, quotient, column, product),
+    Fact { kind: :subtraction, terms: [product, left], total: current },
+    Fact { kind: :remainder, terms: [left], total: divisor },
+  ]
+  if column == 0 { return taking_away }
+
+  source = lone_digit(dividend, column - 1)
+  [Fact { kind: :brought_down, terms: [source], total: lone_digit(next, 0) }] + taking_away
+}
+
+fn division_facts(rows: [Row]) -> List<Fact> {
+  var found = List<Fact>()
+  for stage in 0..rows[0].number.size { found += stage_facts(rows, stage) }
+
+  found
+}
 
 // Says whether the cell leads a number of several digits, and so can't hold 0.
 pub fn Form.is_leading(self, cell: Cell) -> Bool {
@@ -29,80 +102,53 @@ pub fn Form.accepts(self, digits: [Digit]) -> Bool {
     and @rows.all(row => row.number.size <= 1 or digits[row.number.first] != 0)
 }
 
-pub data Sum { form: Form, digits: List<Digit> = [] }
+pub data Sum { form: Form, digits: List<Digit> }
 
 fn digits_of(value: Size) -> List<Digit> { "{value}".bytes.map(byte => Digit(byte - '0')) }
 
-// Adds a row, and returns the cells that hold it.
-fn Sum.write(edit self, value: Size, column: Place = 0) -> Number {
+// The rows of a sum that have been written so far.
+type Draft { rows: List<Row> = [], digits: List<Digit> = [] }
+
+fn Draft.write(edit self, value: Size, column: Place = 0) {
   digits = digits_of(value)
-  number = Number { first: @digits.size, size: digits.size }
+  @rows.push(Row { number: Number { first: @digits.size, size: digits.size }, column })
   @digits.extend(digits)
-  @form.rows.push(Row { number, column })
-  number
 }
 
 pub fn multiplication(top: Size, multiplier: Size) -> Sum {
-  var sum = Sum { form: Form { operation: :multiplication } }
-  top_row = sum.write(top)
-  multiplier_row = sum.write(multiplier)
+  var draft = Draft {}
+  draft.write(top)
+  draft.write(multiplier)
+  for column, digit in digits_of(multiplier).reversed() { draft.write(top * digit, column) }
 
-  var terms = List<Number>()
-  for column, factor in multiplier_row.cells().reversed() {
-    product = sum.write(top * sum.digits[factor], column)
-    sum.form.facts.push(Fact { kind: :product, terms: [top_row], factor, total: product })
-    terms.push(Number { ..product, shift: column })
-  }
-
-  total = sum.write(top * multiplier)
-  sum.form.facts.push(Fact { kind: :addition, terms, total })
-  sum
-}
-
-// Writes what's left after a subtraction, followed by the dividend's digit for `column`.
-fn Sum.bring_down(edit self, left: Size, dividend: Number, column: Place) -> Number {
-  source = dividend.cell_at(column) else panic("the dividend has a digit in every column")
-  row = @write(10 * left + @digits[source], column)
-  @form.facts.push(Fact {
-    kind: :brought_down,
-    terms: [Number { first: source, size: 1 }],
-    total: Number { first: row.first + row.size - 1, size: 1 },
-  })
-
-  row
+  draft.write(top * multiplier)
+  Sum { form: Form(:multiplication, draft.rows), digits: draft.digits }
 }
 
 pub fn division(dividend: Size, divisor: Size) -> Sum {
   // With a quotient of 0, the working would say nothing about the divisor.
   require 0 < divisor <= dividend
 
-  var sum = Sum { form: Form { operation: :division } }
-  quotient_row = sum.write(dividend / divisor)
-  divisor_row = sum.write(divisor)
-  dividend_row = sum.write(dividend)
+  var draft = Draft {}
+  quotient = dividend / divisor
+  draft.write(quotient)
+  draft.write(divisor)
+  draft.write(dividend)
 
-  // The part of the dividend, or the later row, that the next product is taken from.
-  var current = Number { ..dividend_row, size: dividend_row.size - quotient_row.size + 1 }
-  for at, factor in quotient_row.cells() {
-    column = quotient_row.size - 1 - at
-    product = sum.write(divisor * sum.digits[factor], column)
-    difference = current.value(sum.digits) - product.value(sum.digits)
-    is_last = column == 0
-    next = if is_last {
-      sum.write(difference)
+  factors = digits_of(quotient)
+  for stage, digit in factors {
+    column = factors.size - 1 - stage
+    draft.write(divisor * digit, column)
+    left = dividend / 10.pow(column) % divisor
+    if column == 0 {
+      draft.write(left)
     } else {
-      sum.bring_down(difference, dividend_row, column - 1)
+      brought_down = dividend / 10.pow(column - 1) % 10
+      draft.write(10 * left + brought_down, column - 1)
     }
-
-    left = if is_last { next } else { Number { ..next, size: next.size - 1 } }
-
-    sum.form.facts.push(Fact { kind: :product, terms: [divisor_row], factor, total: product })
-    sum.form.facts.push(Fact { kind: :subtraction, terms: [product, left], total: current })
-    sum.form.facts.push(Fact { kind: :remainder, terms: [left], total: divisor_row })
-    current = next
   }
 
-  sum
+  Sum { form: Form(:division, draft.rows), digits: draft.digits }
 }
 
 // Returns what a reader sees in each cell, when the given ones are boxes.
