@@ -1,5 +1,8 @@
 // Works out long multiplications and divisions in full, as they're done on paper.
-import ./facts { Cell, Digit, Fact, Number, Place, satisfies }
+import ./facts { Cell, Digit, Fact, Number, Place, exact_digit, exact_sum, exact_value, satisfies }
+import ./working { is_long_multiplication, row_value }
+
+part proofs/sums
 
 pub type Operation = multiplication | division
 
@@ -17,6 +20,9 @@ pub type Form {
 }
 
 fn Form.new(operation: Operation, take rows: List<Row>) -> Form {
+  proved require are_written(rows), rows.size >= 2
+  proved require if operation is :multiplication { rows.size == 3 + rows[1].number.size }
+
   found = match operation {
     :multiplication => multiplication_facts(rows)
     :division => division_facts(rows)
@@ -30,10 +36,21 @@ fn digit_cell(number: Number, place: Place) -> Cell {
 }
 
 fn product_fact(base: Number, factors: Number, place: Place, product: Number) -> Fact {
+  claim every digits: [Digit] {
+    satisfies(digits, result)
+      == (exact_value(product, digits, 0)
+        == exact_value(base, digits, 0) * exact_digit(factors, digits, place))
+  }
+
   Fact { kind: :product, terms: [base], factor: digit_cell(factors, place), total: product }
 }
 
 fn multiplication_facts(rows: [Row]) -> List<Fact> {
+  proved require are_written(rows), rows.size >= 2, rows.size == 3 + rows[1].number.size
+  claim every digits: [Digit] {
+    all_hold(result, digits) == is_long_multiplication(rows, digits)
+  }
+
   top = rows[0].number
   multiplier = rows[1].number
   products = List.filled_by(
@@ -42,7 +59,24 @@ fn multiplication_facts(rows: [Row]) -> List<Fact> {
   )
   terms =
     List.filled_by(multiplier.size, place => Number { ..rows[2 + place].number, shift: place })
-  products + [Fact { kind: :addition, terms, total: rows[2 + multiplier.size].number }]
+  addition = Fact { kind: :addition, terms, total: rows[2 + multiplier.size].number }
+  prove every digits: [Digit] {
+    all_hold(products, digits) == every place in 0..multiplier.size {
+      row_value(rows, digits, 2 + place)
+        == row_value(rows, digits, 0) * exact_digit(multiplier, digits, place)
+    }
+  }
+
+  prove every digits: [Digit] {
+    if all_hold(products, digits) {
+      exact_sum(addition.terms, digits, 0)
+        == row_value(rows, digits, 0) * row_value(rows, digits, 1)
+    }
+  } by {
+    products_add_up(rows, addition.terms, digits)
+  }
+
+  products + [addition]
 }
 
 // Returns a number's first digits, as far as a column.
