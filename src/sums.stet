@@ -1,6 +1,8 @@
 // Works out long multiplications and divisions in full, as they're done on paper.
 import ./facts { Cell, Digit, Fact, Number, Place, exact_digit, exact_sum, exact_value, satisfies }
-import ./working { is_long_multiplication, row_value }
+import ./working {
+  amount_to_divide, is_division_stage, is_long_division, is_long_multiplication, row_value,
+}
 
 part proofs/sums
 
@@ -21,7 +23,11 @@ pub type Form {
 
 fn Form.new(operation: Operation, take rows: List<Row>) -> Form {
   proved require are_written(rows), rows.size >= 2
-  proved require if operation is :multiplication { rows.size == 3 + rows[1].number.size }
+  proved require if operation is :multiplication {
+    rows.size == 3 + rows[1].number.size
+  } else {
+    has_division_rows(rows)
+  }
 
   found = match operation {
     :multiplication => multiplication_facts(rows)
@@ -81,15 +87,64 @@ fn multiplication_facts(rows: [Row]) -> List<Fact> {
 
 // Returns a number's first digits, as far as a column.
 fn start_of(number: Number, place: Place) -> Number {
+  proved require number.shift == 0
+  claim every digits: [Digit] {
+    exact_value(result, digits, 0) == exact_value(number, digits, place)
+  } by {
+    start_drops_digits(number, result, digits, 0)
+  }
+
   Number { ..number, size: number.size - place }
 }
 
 fn lone_digit(number: Number, place: Place) -> Number {
+  claim every digits: [Digit] {
+    exact_value(result, digits, 0) == exact_digit(number, digits, place)
+  }
+
   Number { first: digit_cell(number, place), size: 1 }
+}
+
+// Says that the divisor goes into `current` as often as the quotient's digit in this column says.
+fn taking_away_facts(
+  current: Number,
+  divisor: Number,
+  quotient: Number,
+  column: Place,
+  product: Number,
+  left: Number,
+) -> List<Fact> {
+  claim every digits: [Digit] {
+    amount = exact_value(current, digits, 0)
+    divisor_value = exact_value(divisor, digits, 0)
+    all_hold(result, digits)
+      == (divisor_value > 0
+        and exact_digit(quotient, digits, column) == amount / divisor_value
+        and exact_value(product, digits, 0) == amount - amount % divisor_value
+        and exact_value(left, digits, 0) == amount % divisor_value)
+  } by {
+    division_is_unique(
+      exact_value(current, digits, 0),
+      exact_value(divisor, digits, 0),
+      exact_digit(quotient, digits, column),
+      exact_value(left, digits, 0),
+    )
+  }
+
+  [
+    product_fact(divisor, quotient, column, product),
+    Fact { kind: :subtraction, terms: [product, left], total: current },
+    Fact { kind: :remainder, terms: [left], total: divisor },
+  ]
 }
 
 // Returns the facts for one digit of the quotient, counting from the left.
 fn stage_facts(rows: [Row], stage: Size) -> List<Fact> {
+  proved require has_division_rows(rows), stage < rows[0].number.size
+  claim every digits: [Digit] {
+    all_hold(result, digits) == is_division_stage(rows, digits, stage)
+  }
+
   quotient = rows[0].number
   divisor = rows[1].number
   dividend = rows[2].number
@@ -101,11 +156,7 @@ fn stage_facts(rows: [Row], stage: Size) -> List<Fact> {
   next = rows[4 + 2 * stage].number
   left = if column == 0 { next } else { start_of(next, 1) }
 
-  taking_away: List<Fact> = [
-    product_fact(divisor, quotient, column, product),
-    Fact { kind: :subtraction, terms: [product, left], total: current },
-    Fact { kind: :remainder, terms: [left], total: divisor },
-  ]
+  taking_away = taking_away_facts(current, divisor, quotient, column, product, left)
   if column == 0 { return taking_away }
 
   source = lone_digit(dividend, column - 1)
@@ -113,8 +164,19 @@ fn stage_facts(rows: [Row], stage: Size) -> List<Fact> {
 }
 
 fn division_facts(rows: [Row]) -> List<Fact> {
+  proved require has_division_rows(rows)
+  claim every digits: [Digit] { all_hold(result, digits) == is_long_division(rows, digits) } by {
+    if all_hold(result, digits) { stages_make_division(rows, digits) }
+  }
+
   var found = List<Fact>()
-  for stage in 0..rows[0].number.size { found += stage_facts(rows, stage) }
+  for stage in 0..rows[0].number.size {
+    invariant every digits: [Digit] {
+      all_hold(found, digits) == every done in 0..stage { is_division_stage(rows, digits, done) }
+    }
+
+    found += stage_facts(rows, stage)
+  }
 
   found
 }
@@ -171,6 +233,8 @@ pub fn division(dividend: Size, divisor: Size) -> Sum {
 
   factors = digits_of(quotient)
   for stage, digit in factors {
+    invariant draft.rows.size == 3 + 2 * stage and draft.rows[0].number.size == factors.size
+
     column = factors.size - 1 - stage
     draft.write(divisor * digit, column)
     left = dividend / 10.pow(column) % divisor

@@ -22,3 +22,35 @@ pub spec fn is_long_multiplication(rows: [Row], digits: [Digit]) -> Bool {
       row_value(rows, digits, 2 + place) == top * exact_digit(multiplier, digits, place)
     }
 }
+
+// A division has a stage for each digit of its quotient. The first divides the start of the
+// dividend, and each later one divides the row that the stage before it left.
+pub spec fn amount_to_divide(rows: [Row], digits: [Digit], stage: Int) -> Int {
+  if stage > 0 { return row_value(rows, digits, 2 + 2 * stage) }
+  exact_value(number_in(rows, 2), digits, number_in(rows, 0).size - 1)
+}
+
+// Divide, multiply, subtract and bring down.
+pub spec fn is_division_stage(rows: [Row], digits: [Digit], stage: Int) -> Bool {
+  divisor = row_value(rows, digits, 1)
+  if divisor == 0 { return false }
+
+  column = number_in(rows, 0).size - 1 - stage
+  amount = amount_to_divide(rows, digits, stage)
+  left = amount % divisor
+  brought_down = exact_digit(number_in(rows, 2), digits, column - 1)
+  exact_digit(number_in(rows, 0), digits, column) == amount / divisor
+    and row_value(rows, digits, 3 + 2 * stage) == amount - left
+    and row_value(rows, digits, 4 + 2 * stage)
+      == if column == 0 { left } else { 10 * left + brought_down }
+}
+
+// Each stage is right, and so are the quotient and the remainder.
+pub spec fn is_long_division(rows: [Row], digits: [Digit]) -> Bool {
+  divisor = row_value(rows, digits, 1)
+  dividend = row_value(rows, digits, 2)
+  divisor > 0
+    and row_value(rows, digits, 0) == dividend / divisor
+    and row_value(rows, digits, rows.size - 1) == dividend % divisor
+    and every stage in 0..number_in(rows, 0).size { is_division_stage(rows, digits, stage) }
+}

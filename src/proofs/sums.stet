@@ -52,3 +52,58 @@ proof fn products_add_up(rows: [Row], terms: [Number], digits: [Digit]) {
     zeros_scale(last, digits, place)
   }
 }
+
+spec fn has_division_rows(rows: [Row]) -> Bool {
+  are_written(rows) and rows.size >= 3 and rows.size == 3 + 2 * rows[0].number.size
+}
+
+proof fn start_drops_digits(number: Number, start: Number, digits: [Digit], place: Int) {
+  require number.shift == 0, start.shift == 0, start.first == number.first
+  require start.size <= number.size, place >= 0
+  claim exact_value(start, digits, place)
+    == exact_value(number, digits, place + number.size - start.size)
+  decreases start.size - place
+
+  if place < start.size { start_drops_digits(number, start, digits, place + 1) }
+}
+
+proof fn division_is_unique(amount: Int, divisor: Int, quotient: Int, left: Int) {
+  require amount >= 0, divisor >= 0, left >= 0
+  claim (amount == divisor * quotient + left and left < divisor)
+    == (divisor > 0 and quotient == amount / divisor and left == amount % divisor)
+}
+
+// After each stage, the quotient and the remainder are right for the dividend's digits so far.
+proof fn stages_divide(rows: [Row], digits: [Digit], stage: Int) {
+  require has_division_rows(rows), 0 <= stage < rows[0].number.size, row_value(rows, digits, 1) > 0
+  require every each in 0..rows[0].number.size { is_division_stage(rows, digits, each) }
+  claim exact_value(rows[2].number, digits, rows[0].number.size - 1 - stage)
+    == row_value(rows, digits, 1) * exact_value(
+      rows[0].number,
+      digits,
+      rows[0].number.size - 1 - stage,
+    ) + amount_to_divide(rows, digits, stage) % row_value(rows, digits, 1)
+
+  prove is_division_stage(rows, digits, stage)
+
+  if stage > 0 {
+    stages_divide(rows, digits, stage - 1)
+    prove is_division_stage(rows, digits, stage - 1)
+  }
+}
+
+proof fn stages_make_division(rows: [Row], digits: [Digit]) {
+  require has_division_rows(rows)
+  require every stage in 0..rows[0].number.size { is_division_stage(rows, digits, stage) }
+  claim is_long_division(rows, digits)
+
+  last = rows[0].number.size - 1
+  prove is_division_stage(rows, digits, last)
+  stages_divide(rows, digits, last)
+  division_is_unique(
+    row_value(rows, digits, 2),
+    row_value(rows, digits, 1),
+    row_value(rows, digits, 0),
+    row_value(rows, digits, rows.size - 1),
+  )
+}
