@@ -22,11 +22,14 @@ pub spec fn allows(candidates: Candidates, digits: [Digit]) -> Bool {
     and every cell in 0..digits.size { candidates.by_cell[cell].has(digits[cell]) }
 }
 
+pub spec fn keeps_shown(shown: [Digit?], digits: [Digit]) -> Bool {
+  digits.size == shown.size
+    and every cell in 0..shown.size { shown[cell] is none or shown[cell] == digits[cell] }
+}
+
 // A solution keeps each digit that's shown, and makes the sum correct.
 pub spec fn is_solution(form: Form, shown: [Digit?], digits: [Digit]) -> Bool {
-  digits.size == shown.size
-    and (every cell in 0..shown.size { shown[cell] is none or shown[cell] == digits[cell] })
-    and is_correct(form, digits)
+  keeps_shown(shown, digits) and is_correct(form, digits)
 }
 
 fn first_candidates(shown: Digit?, is_leading: Bool) -> List<Digit> {

@@ -1,8 +1,9 @@
 // A finished puzzle. The only way to make one is to follow its deductions to its answer, so the
 // code that chooses boxes and searches for deductions needs no proofs of its own.
-import ./deductions { Candidates, Deduction, allows, is_solution }
+import ./deductions { Candidates, Deduction, allows, is_solution, keeps_shown }
 import ./facts { Cell, Digit }
 import ./sums { Form, Sum }
+import ./working { is_worked }
 
 // A deduction, with what the reader knows before and after it.
 pub data Step { deduction: Deduction, before: Candidates, after: Candidates }
@@ -17,6 +18,12 @@ pub type Puzzle {
   claim is_solution(@form, @shown, @answer)
   claim every digits: [Digit] {
     if is_solution(@form, @shown, digits) { digits == @answer }
+  }
+
+  // So it's the one way to fill the boxes that gives a correctly worked sum.
+  claim every digits: [Digit] {
+    (keeps_shown(@shown, digits) and is_worked(@form.operation, @form.rows, digits))
+      == (digits == @answer)
   }
 
   // No step leads the reader away from the answer.

@@ -1,7 +1,8 @@
 // Works out long multiplications and divisions in full, as they're done on paper.
 import ./facts { Cell, Digit, Fact, Number, Place, exact_digit, exact_sum, exact_value, satisfies }
 import ./working {
-  amount_to_divide, is_division_stage, is_long_division, is_long_multiplication, row_value,
+  amount_to_divide, are_written, is_division_stage, is_long_division, is_long_multiplication,
+  is_set_out, is_worked, row_value,
 }
 
 part proofs/sums
@@ -20,14 +21,15 @@ pub type Form {
   pub readonly rows: List<Row>,
   pub readonly facts: List<Fact>,
 }
+  claim is_set_out(@operation, @rows)
+
+  // The facts allow every correctly worked sum, and nothing else.
+  claim every digits: [Digit] {
+    is_correct(self, digits) == is_worked(@operation, @rows, digits)
+  }
 
 fn Form.new(operation: Operation, take rows: List<Row>) -> Form {
-  proved require are_written(rows), rows.size >= 2
-  proved require if operation is :multiplication {
-    rows.size == 3 + rows[1].number.size
-  } else {
-    has_division_rows(rows)
-  }
+  proved require is_set_out(operation, rows)
 
   found = match operation {
     :multiplication => multiplication_facts(rows)
@@ -204,6 +206,8 @@ fn digits_of(value: Size) -> List<Digit> { "{value}".bytes.map(byte => Digit(byt
 
 // The rows of a sum that have been written so far.
 type Draft { rows: List<Row> = [], digits: List<Digit> = [] }
+  claim are_written(@rows)
+  claim if @rows.last() is some(row) { row.number.first + row.number.size == @digits.size }
 
 fn Draft.write(edit self, value: Size, column: Place = 0) {
   digits = digits_of(value)
@@ -234,6 +238,9 @@ pub fn division(dividend: Size, divisor: Size) -> Sum {
   factors = digits_of(quotient)
   for stage, digit in factors {
     invariant draft.rows.size == 3 + 2 * stage and draft.rows[0].number.size == factors.size
+    invariant every index, row in draft.rows {
+      row.column == if index < 3 { 0 } else { max(factors.size - index / 2, 0) }
+    }
 
     column = factors.size - 1 - stage
     draft.write(divisor * digit, column)

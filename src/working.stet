@@ -54,3 +54,42 @@ pub spec fn is_long_division(rows: [Row], digits: [Digit]) -> Bool {
     and row_value(rows, digits, rows.size - 1) == dividend % divisor
     and every stage in 0..number_in(rows, 0).size { is_division_stage(rows, digits, stage) }
 }
+
+// The working is right, and no number of several digits begins with 0.
+pub spec fn is_worked(operation: Operation, rows: [Row], digits: [Digit]) -> Bool {
+  (every row in rows { row.number.size == 1 or digits.get(row.number.first) != 0 })
+    and match operation {
+      :multiplication => is_long_multiplication(rows, digits)
+      :division => is_long_division(rows, digits)
+    }
+}
+
+// A partial product ends under the digit that made it, and what's left after it ends under the
+// digit that's brought down.
+spec fn proper_column(operation: Operation, rows: [Row], index: Int) -> Int {
+  if index < 3 or index == rows.size - 1 { return 0 }
+  match operation {
+    :multiplication => index - 2
+    :division => number_in(rows, 0).size - index / 2
+  }
+}
+
+// There's a row for each part of the working, with its own cells and in its proper column.
+pub spec fn is_set_out(operation: Operation, rows: [Row]) -> Bool {
+  working_rows = match operation {
+    :multiplication => number_in(rows, 1).size
+    :division => 2 * number_in(rows, 0).size
+  }
+
+  rows.size == 3 + working_rows
+    and are_written(rows)
+    and every index, row in rows { row.column == proper_column(operation, rows, index) }
+}
+
+// Each row has at least one digit and no unwritten zeros, and its cells follow the last row's.
+pub spec fn are_written(rows: [Row]) -> Bool {
+  (every row in rows { row.number.size >= 1 and row.number.shift == 0 })
+    and every index in 1..rows.size {
+      rows[index].number.first == rows[index - 1].number.first + rows[index - 1].number.size
+    }
+}

@@ -5,11 +5,6 @@ spec fn all_hold(list: [Fact], digits: [Digit]) -> Bool {
   every fact in list { satisfies(digits, fact) }
 }
 
-// A row has at least one digit, and no unwritten zeros.
-spec fn are_written(rows: [Row]) -> Bool {
-  every row in rows { row.number.size >= 1 and row.number.shift == 0 }
-}
-
 proof fn shift_moves_digits(number: Number, shifted: Number, digits: [Digit], place: Int) {
   require number.shift == 0, shifted.first == number.first, shifted.size == number.size
   claim exact_value(shifted, digits, place + shifted.shift) == exact_value(number, digits, place)
