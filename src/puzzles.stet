@@ -29,9 +29,15 @@ pub type Puzzle {
   // No step leads the reader away from the answer.
   claim every step in @steps { allows(step.before, @answer) and allows(step.after, @answer) }
 
+  // The steps begin from the puzzle alone, and each takes up where the one before left off.
+  claim if @steps.first() is some(first) { first.before == Candidates(@form, @shown) }
+  claim every at in 1..@steps.size { @steps[at].before == @steps[at - 1].after }
+
   // The last step leaves no box open.
   claim if @steps.last() is some(last) {
     every digits in last.after.by_cell { digits.size == 1 }
+  } else {
+    every digit in @shown { digit is not none }
   }
 
   // No number begins with a hidden zero.
@@ -54,7 +60,11 @@ pub fn Puzzle.of(sum: Sum, hidden: [Cell], deductions: [Deduction]) -> Puzzle? {
       if is_solution(form, shown, digits) { allows(candidates, digits) }
     }
 
-    invariant if steps.last() is some(last) { last.after == candidates }
+    invariant if steps.last() is some(last) {
+      last.after == candidates
+    } else {
+      candidates == Candidates(form, shown)
+    }
 
     before = copy candidates
     candidates.apply(form, deduction)
