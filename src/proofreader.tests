@@ -38,6 +38,18 @@ fn drawings_in(pages: [Page], title: Str) -> List<List<Text>> {
   drawings
 }
 
+// The hints rely on each row's letter, which runs in reading order and is on the row's own line.
+fn check_letters(drawing: [Text]) {
+  var letters = ""
+  for line in drawing {
+    found = line.char_list().filter(char => char is 'A'..='Z')
+    expect found.size == read_numbers([line]).size
+    for letter in found { letters.push_char(letter) }
+  }
+
+  expect "ABCDEFGHIJK".starts_with(letters)
+}
+
 fn unwrapped(blocks: [List<Text>]) -> Text { blocks.map(block => block.join(" ")).join(" ") }
 
 // Returns each puzzle's hint from a section.
@@ -76,6 +88,8 @@ fn check_puzzle(puzzle: [Text], steps: [List<Text>], answer: [Text]) -> List<Mov
   answer_rows = read_numbers(answer).map(number => number.pattern)
   expect solutions(puzzle) == [answer_rows.filter_map(row => row.to_int())]
   expect is_aligned(puzzle) and is_aligned(answer)
+  check_letters(puzzle)
+  check_letters(answer)
 
   rows = read_numbers(puzzle).map(number => number.pattern)
   expect rows != answer_rows

@@ -57,3 +57,16 @@ test "no partial product is 0 or a copy of another row" {
   factors = puzzle.form.facts.filter_map(fact => fact.factor).map(cell => puzzle.answer[cell])
   expect factors.all(digit => digit >= 2) and Set.of(factors).size == factors.size
 }
+
+table reader_below(difficulty: Difficulty) -> List<solver.Technique> {
+  :easy   => [:arithmetic]
+  :medium => [:arithmetic, :last_digits]
+  :hard   => [:arithmetic, :last_digits, :carries, :size_limits]
+}
+
+test "a reader from the level below gets stuck" {
+  difficulty = each(Difficulty.all)
+  skill = Skill { techniques: reader_below(difficulty), longest_shortlist: 1 }
+  puzzle = first_puzzle(each(0..30), difficulty, each(sums.Operation.all))
+  expect solver.solve(puzzle.form, puzzle.shown, skill) is none
+}
