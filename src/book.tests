@@ -15,6 +15,12 @@ test "the hints come between the puzzles and the answers, smallest first" {
   ]
 }
 
+test "the book begins with the rules that its hints rely on" {
+  text = make(request)[0].lines.join(" ")
+  expect text.contains("No number begins with a hidden 0.")
+  expect text.contains("B2 means the second digit of row B, counting from the left.")
+}
+
 test "the operations take turns" {
   operations = set_puzzles(Request { ..request, count: 3 }).map(puzzle => puzzle.form.operation)
   expect operations == [:multiplication, :division, :multiplication]

@@ -79,3 +79,19 @@ test "a step repeats the shortlists that it needs, and no others" {
   expect not explained(product, [1, 11], [(0, :column(1, none), [1]), (1, :column(0, none), [11])])
     .contains("We know")
 }
+
+test "a step says so when it relies on a first digit not being 0" {
+  expect explained(sums.multiplication(547, 26), [0], [(0, :column(2, none), [0])])
+    == "A × B2 = C reads □47 × 6 = 3282. We know that A1 isn't 0. The digits to the right of the "
+      + "hundreds make 47 × 6 = 282, so the carry is 2. Then A1 × 6 + 2 must end in 2. So A1 is 5."
+}
+
+test "a shortlist can be brought down" {
+  var before = Candidates(division.form, division.hiding([6, 11]))
+  before.by_cell[6] = [2, 7]
+  deduction = Deduction { fact_index: 0, argument: :column(0, 6), cells: [11] }
+  var after = copy before
+  after.apply(division.form, deduction)
+  expect prose.wrap(explain(division.form, Step { deduction, before, after }), 1000)
+    == ["C3 is brought down to E3. We know that C3 is 2 or 7. So E3 is 2 or 7."]
+}

@@ -13,6 +13,9 @@ code=0
 [ ! -s book ]
 grep -q 'found only [0-9]* different puzzles' err
 
+# There are 55,328 easy multiplications, and the setter doesn't give up while most are unused.
+[ "$(tr -cd 0-9 < err)" -gt 27664 ]
+
 # A book that can't be written isn't reported as a success.
 if [ -w /dev/full ]; then
   code=0
