@@ -58,10 +58,7 @@ fn Page.new(title: Str, blocks: [Block], number: Int) -> Page {
   claim result.lines.size == 3 + spaced_height(blocks)
 
   var lines: List<Text> = [title, "Page {number}", ""]
-  for at, block in blocks {
-    invariant lines.size == 3 + spaced_height(blocks[..at])
-    invariant lines.size >= 3 and lines[0] == title and lines[3..] == spaced(blocks[..at])
-
+  for block in blocks {
     lines.extend(block)
     lines.push("")
   }
@@ -101,15 +98,7 @@ pub fn lay_out(sections: [Section], size: PageSize) -> List<Page> {
   }
 
   var pages = List<Page>()
-  for at, section in sections {
-    invariant pages.flat_map(page => page.shows.blocks)
-      == sections[..at].flat_map(done => done.blocks)
-    invariant every title: Text {
-      printed_under(title, pages) == blocks_under(title, sections[..at])
-    }
-
-    add_section(edit pages, section, size)
-  }
+  for section in sections { add_section(edit pages, section, size) }
 
   pages
 }

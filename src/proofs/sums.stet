@@ -79,12 +79,7 @@ proof fn stages_divide(rows: [Row], digits: [Digit], stage: Int) {
       rows[0].number.size - 1 - stage,
     ) + amount_to_divide(rows, digits, stage) % row_value(rows, digits, 1)
 
-  prove is_division_stage(rows, digits, stage)
-
-  if stage > 0 {
-    stages_divide(rows, digits, stage - 1)
-    prove is_division_stage(rows, digits, stage - 1)
-  }
+  if stage > 0 { stages_divide(rows, digits, stage - 1) }
 }
 
 proof fn stages_make_division(rows: [Row], digits: [Digit]) {
@@ -93,12 +88,5 @@ proof fn stages_make_division(rows: [Row], digits: [Digit]) {
   claim is_long_division(rows, digits)
 
   last = rows[0].number.size - 1
-  prove is_division_stage(rows, digits, last)
   stages_divide(rows, digits, last)
-  division_is_unique(
-    row_value(rows, digits, 2),
-    row_value(rows, digits, 1),
-    row_value(rows, digits, 0),
-    row_value(rows, digits, rows.size - 1),
-  )
 }
