@@ -48,14 +48,22 @@ The exit code is 1 if there aren't enough different puzzles, 2 for a wrong optio
 
 ## What's proved
 
-- No deduction ever rules out a digit of a solution.
-- A puzzle's answer is its only solution, and no number begins with a hidden zero. Every puzzle is checked as it's set, by following its deductions until no box is open, and it's proved that one that passes keeps both rules. A solution here is any filling that satisfies the list of equations and remainder limits made for the sum. That this list matches the printed sum is only tested.
-- Dealing puzzles and paragraphs out to pages keeps each whole and in order, and no page is too tall. A paragraph that's taller than a page is cut up first.
+- A puzzle's answer is the one way to fill its boxes that gives a correctly worked sum, and no number begins with a hidden zero. Every puzzle is checked as it's set, by following its deductions until no box is open, and it's proved that one that passes keeps both rules. src/working.stet says what correctly worked means, and the solver's equations are proved to allow those sums and no others.
+- No deduction ever rules out a digit of a solution. A puzzle's steps begin from the puzzle alone, each takes up where the one before left off, and the last leaves no box open. Putting them into words is only tested.
+- A sum has a row for each part of its working, and each row is given its proper column. Drawing those rows as text is only tested.
+- A book has as many puzzles as were asked for, and their answers in the same order. The drawing of each puzzle is whole on one page, and so are its answer and the copy that goes with its steps.
+- Dealing drawings and paragraphs out to pages loses, repeats, splits and reorders none, and no page is too tall. A paragraph that's taller than a page is cut up first, which is only tested.
+- Once a book is made, the command exits with 0 only if it has written all of those pages, line for line, with a form feed between them.
 
-Each line's width is checked at run time, and no book is printed if one is too wide.
+Each line's width is checked at run time, and no book is printed if one is too wide. The proofs are about the books that get made. That a reasonable request gets one is only tested.
 
 ## What's only tested
 
-- A separate proofreader reads generated books from their text. It solves each puzzle by brute force, and checks the columns, the page sizes and that each puzzle is on one page. It also checks the steps' calculations and conclusions, and that those fill every box.
-- The rest of the hints' wording is tested by examples.
-- The setter finds puzzles of the chosen operations and difficulty, stops only when no further digit can be hidden, and repeats no sum.
+A separate proofreader reads generated books from their text, and checks:
+
+- **The puzzles.** It solves each by brute force, and checks its columns, its rows' letters and its page.
+- **The steps.** It follows them on its own copy of the puzzle. Every reason has to be true, and every conclusion has to follow from the step's reasons, the puzzle, the filled boxes and the shortlists that the step repeats. A sentence that it can't read fails the test, so a new wording has to be taught to it.
+- **The hints.** The small hint points to its own puzzle's first step that takes thought. The bigger hint lists the boxes that such steps fill, in order, and gives the first one's digit.
+- **The difficulty.** Each puzzle's size, techniques and shortlists match the table above, and a long book reaches each limit in it.
+
+Other tests check the options and their defaults, the exit codes and the operations. They also check that the level below can't solve a puzzle, and that the setter stops only when no further digit can be hidden, and repeats no sum.
