@@ -1,6 +1,6 @@
 // These tests run the real main on a simulated machine.
 import server/scenarios { CommandResult, run_command }
-import ./brute_force { is_multiplication }
+import ./brute_force { is_multiplication, read_numbers }
 import ./levels
 import ./proofreader
 
@@ -112,5 +112,20 @@ test "the steps allow for a hidden remainder of 0" with scenarios {
     outcome = run_command("--seed 4 --count 2 --difficulty hard --width 21 --height 18")
     expect outcome.stdout.contains("70 + 0 = 70")
     _ = proofreader.check_book(outcome.stdout, :hard, width: 21, height: 18, count: 2)
+  })
+}
+
+test "a puzzle doesn't show two numbers that one division would finish" with scenarios {
+  (seed, difficulty, operation, rows) = each(
+    (3, Difficulty.easy, "division", [1, 2]),
+    (11_740, Difficulty.medium, "division", [1, 2]),
+    (84, Difficulty.easy, "multiplication", [0, 4]),
+  )
+  with_tool(() => {
+    outcome =
+      run_command("--seed {seed} --count 1 --difficulty {difficulty.name} --operations {operation}")
+    puzzles = proofreader.check_book(outcome.stdout, difficulty, width: 40, height: 30, count: 1)
+    numbers = read_numbers(puzzles[0].drawing)
+    expect rows.any(row => numbers[row].pattern.has('?'))
   })
 }
