@@ -100,16 +100,24 @@ fn next_deduction(form: Form, candidates: Candidates, skill: Skill) -> Deduction
   best
 }
 
-// Returns deductions that fill every box, or none if a reader with this skill would get stuck.
-pub fn solve(form: Form, shown: [Digit?], skill: Skill) -> List<Deduction>? {
-  var candidates = Candidates(form, shown), deductions = List<Deduction>()
+// Makes deductions until every box is filled or a reader with this skill is stuck, and returns
+// them.
+pub fn deduce(form: Form, edit candidates: Candidates, skill: Skill) -> List<Deduction> {
+  var deductions = List<Deduction>()
   while not candidates.is_complete() {
-    deduction = try next_deduction(form, candidates, skill)
+    deduction = next_deduction(form, candidates, skill) else break
     candidates.apply(form, deduction)
     deductions.push(deduction)
   }
 
   deductions
+}
+
+// Returns deductions that fill every box, or none if a reader with this skill would get stuck.
+pub fn solve(form: Form, shown: [Digit?], skill: Skill) -> List<Deduction>? {
+  var candidates = Candidates(form, shown)
+  deductions = deduce(form, edit candidates, skill)
+  if candidates.is_complete() { deductions } else { none }
 }
 
 // Says whether the deductions fill every box, with each one within the reader's skill at its turn.
