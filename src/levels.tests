@@ -1,5 +1,6 @@
 // README.md's table of difficulties, as a check on a printed puzzle and its steps.
 import ./brute_force { is_multiplication, read_numbers }
+import ./calculator
 import ./difficulty { Difficulty }
 import ./reader { Move }
 
@@ -35,4 +36,5 @@ fn level_of(moves: [Move]) -> Difficulty? {
 pub fn check_level(drawing: [Text], moves: [Move], difficulty: Difficulty) {
   expect sizes(difficulty).has(size_of(drawing))
   expect level_of(moves) == difficulty
+  expect calculator.work_out(drawing).has(none)
 }

@@ -1,4 +1,5 @@
 import ./brute_force
+import ./calculator
 import ./drawing
 
 fn first_puzzle(seed: Int, difficulty: Difficulty, operation: sums.Operation) -> Puzzle {
@@ -64,9 +65,24 @@ table reader_below(difficulty: Difficulty) -> List<solver.Technique> {
   :hard   => [:arithmetic, :last_digits, :carries, :size_limits]
 }
 
-test "a reader from the level below gets stuck" {
+// This reader turns to a calculator whenever the deductions run out.
+fn is_solved_with_calculator(puzzle: Puzzle, skill: Skill) -> Bool {
+  var candidates = deductions.Candidates(puzzle.form, puzzle.shown)
+  loop {
+    _ = solver.deduce(puzzle.form, edit candidates, skill)
+    known = candidates.known()
+    for cell, found in calculator.work_out(drawing.draw(puzzle.form, known)) {
+      if found is some(digit) { candidates.by_cell[cell] = [Digit(digit)] }
+    }
+
+    if candidates.known() == known { return candidates.is_complete() }
+  }
+}
+
+test "a reader from the level below gets stuck, even with a calculator" {
+  set_time_limit(120s)
   difficulty = each(Difficulty.all)
   skill = Skill { techniques: reader_below(difficulty), longest_shortlist: 1 }
-  puzzle = first_puzzle(each(0..30), difficulty, each(sums.Operation.all))
-  expect solver.solve(puzzle.form, puzzle.shown, skill) is none
+  puzzle = first_puzzle(each(0..150), difficulty, each(sums.Operation.all))
+  expect not is_solved_with_calculator(puzzle, skill)
 }
