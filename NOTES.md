@@ -16,7 +16,7 @@
 ## Other rules
 - A multiplier or a quotient uses the digits 2 to 9, each at most once. The reader isn't told so, and no deduction relies on it.
 - A final remainder of 0 is always shown, since hiding it would begin a number with a hidden zero. No step relies on that to rule out 0 for a one-digit remainder.
-- A puzzle is kept only if the level below can't solve it. An easy one needs more than plain arithmetic.
+- A puzzle is kept only if the level below can't solve it. An easy one needs more than plain arithmetic. At every level, arithmetic includes dividing one known number by another, such as the dividend by the divisor, even where the printed steps take another way.
 - A step repeats each shortlist that it relies on, so that the reader needn't look back.
 - A multiplication has at least 2 × 2 digits if it's easy, 3 × 2 if it's medium and 3 × 3 if it's hard.
 - With both operations, the puzzles alternate, beginning with a multiplication.

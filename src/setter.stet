@@ -3,6 +3,7 @@ import random { Rng }
 import ./deductions { Deduction }
 import ./difficulty { Difficulty, Shape }
 import ./facts { Cell, Digit }
+import ./grading
 import ./puzzles { Puzzle }
 import ./solver { Skill }
 import ./sums { Sum }
@@ -64,7 +65,7 @@ pub fn Setter.next(edit self, shapes: [Shape]) -> Puzzle? {
     if @used.has(sum.digits) { continue }
 
     puzzle = hide_digits(sum, hiding_order(edit @rng, sum), @difficulty.skill())
-    if solver.solve(puzzle.form, puzzle.shown, @difficulty.lesser_skill()) is none {
+    if not grading.can_solve(puzzle, @difficulty.lesser_skill()) {
       @used.add(sum.digits)
       return puzzle
     }

@@ -86,3 +86,10 @@ test "a reader from the level below gets stuck, even with a calculator" {
   puzzle = first_puzzle(each(0..150), difficulty, each(sums.Operation.all))
   expect not is_solved_with_calculator(puzzle, skill)
 }
+
+// Such sums are rare above the easy level, and these seeds begin with one.
+test "the setter passes over a sum that dividing would make a level easier" {
+  (seed, difficulty) = each((198, Difficulty.medium), (215, Difficulty.hard))
+  skill = Skill { techniques: reader_below(difficulty), longest_shortlist: 1 }
+  expect not is_solved_with_calculator(first_puzzle(seed, difficulty, :division), skill)
+}
