@@ -129,3 +129,12 @@ test "a puzzle doesn't show two numbers that one division would finish" with sce
     expect rows.any(row => numbers[row].pattern.has('?'))
   })
 }
+
+test "a step about a number that ends in 00 doesn't list its zeros" with scenarios {
+  with_tool(() => {
+    text = run_command("--seed 94 --count 1 --operations multiplication --width 500").stdout
+    expect text.contains("□00 × □ = 4□0")
+    expect not text.contains("0, 0")
+    _ = proofreader.check_book(text, :medium, width: 500, height: 30, count: 1)
+  })
+}
