@@ -18,9 +18,11 @@ pub fn unreadable(text: Str) -> never { panic("the proofreader can't follow: {te
 
 pub fn number(text: Str) -> Int { text.to_int() else unreadable(text) }
 
-// Splits a list such as "1, 2 or 3".
+// Splits a list such as "1, 2 or 3", which has to name each of its items just once.
 pub fn items(text: Str, conjunction: Str) -> List<Text> {
-  text.replace(" {conjunction} ", ", ").split_text(", ").map(item => copy item)
+  found = text.replace(" {conjunction} ", ", ").split_text(", ").map(item => copy item)
+  expect Set.of(found).size == found.size
+  found
 }
 
 pub fn choices(text: Str) -> List<Int> { items(text, "or").map(item => number(item)) }

@@ -1,6 +1,9 @@
 import ./brute_force
 import ./calculator
 import ./drawing
+import ./hints
+import ./prose
+import ./reader
 
 fn first_puzzle(seed: Int, difficulty: Difficulty, operation: sums.Operation) -> Puzzle {
   var setter = Setter(seed, difficulty)
@@ -92,4 +95,16 @@ test "the setter passes over a sum that dividing would make a level easier" {
   (seed, difficulty) = each((198, Difficulty.medium), (215, Difficulty.hard))
   skill = Skill { techniques: reader_below(difficulty), longest_shortlist: 1 }
   expect not is_solved_with_calculator(first_puzzle(seed, difficulty, :division), skill)
+}
+
+// A long book has few of these, and their zeros and repeats make for the oddest sentences.
+test "a reader can follow the steps for round and repetitive numbers" {
+  base = each(10, 11, 100, 101, 111, 1000, 1001, 1100) * each(2, 5, 9)
+  sum = each(sums.multiplication(base, 47), sums.division(base * 47 + 3, base))
+  var rng = random.new(each(0..3))
+  skill = each(Difficulty.medium, Difficulty.hard).skill()
+  puzzle = hide_digits(sum, hiding_order(edit rng, sum), skill)
+  steps = hints.worked_steps(puzzle).flat_map(step => prose.wrap("{step.heading} {step.text}", 40))
+  answer = sum.form.rows.map(row => "{row.number.value(sum.digits)}")
+  _ = reader.follow(drawing.draw(puzzle.form, puzzle.shown), steps.join(" "), answer)
 }
