@@ -159,6 +159,16 @@ fn by_multiples(question: Question, reasoning: Str) -> List<Int> {
     .filter(digit => multiples.any(multiple => multiple / 10.pow(place) % 10 == digit))
 }
 
+// A product ends in at least as many zeros as the number that's multiplied.
+fn by_zeros(question: Question, multiplied: Str, zeros: Str, product: Str) -> List<Int> {
+  Question { line, box, sheet } = question
+  expect line.relation is :times
+  expect multiplied == line.operands[0].name and product == line.total.name
+  expect number(zeros) == 0 and sheet.pattern(line.operands[0]).ends_with(zeros)
+  expect line.total.boxes.last_items(zeros.size).has(box)
+  [0]
+}
+
 pub fn by_last_digits(question: Question, sentences: [Text]) -> List<Int> {
   reasoning = sentences.join(". ")
   rule = reasoning.strip_prefix("In the last column, ") else unreadable(reasoning)
@@ -167,6 +177,10 @@ pub fn by_last_digits(question: Question, sentences: [Text]) -> List<Int> {
 
 pub fn by_carries(question: Question, sentences: [Text]) -> List<Int> {
   reasoning = sentences.join(". ")
+  if blanks(reasoning, "_ ends in _, so _ does too") is some([multiplied, zeros, product]) {
+    return by_zeros(question, multiplied, zeros, product)
+  }
+
   some([carry, rule]) = blanks(reasoning, "_. Then _") else return by_multiples(question, reasoning)
   (place, carries) = read_carry(carry, question.line, question.sheet)
   by_column(question, rule, place, carries)

@@ -154,6 +154,12 @@ fn View.multiples_reasoning(
   survivors: [Digit],
 ) -> Text {
   base = right_of(@fact, place + 1).terms[0].value(@candidates.bounds().lowest)
+  if base == 0 {
+    multiplied = number_name(@form, @fact.terms[0])
+    product = number_name(@form, @fact.total)
+    return "{multiplied} ends in {"0".repeat(place + 1)}, so {product} does too."
+  }
+
   digit_of_product =
     "{place_name(place)} digit of {unbroken("{base} × {cell_name(@form, factor)}")}"
   if cell != factor {

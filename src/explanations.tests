@@ -60,6 +60,11 @@ test "carries" {
       + "of 347 × B2, which comes to 1388 or 2082. So C2 is 0 or 3."
 }
 
+test "a round number's zeros carry over, whatever it's multiplied by" {
+  expect explained(sums.multiplication(3000, 26), [5, 8], [(0, :column(2, 5), [8])])
+    == "A × B2 = C reads 3000 × □ = 18□00. A ends in 000, so C does too. So C3 is 0."
+}
+
 test "size limits" {
   expect explained(product, [1, 4], [(0, :size_limits, [4])])
     == "A × B2 = C reads 3□7 × □ = 2082. If B2 were 5 or less, the product would be at most "
