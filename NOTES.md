@@ -4,6 +4,9 @@
 - SPEC.md names no output format and no unit for the page width. The book is plain text for a monospaced font, so the width is in characters. Would the editor rather have a typeset file?
 - SPEC.md speaks of pages, but gives them no height. She may choose that too, in lines.
 - SPEC.md doesn't say what makes a puzzle hard. Here it's the size of the numbers, and which kinds of deduction the reader needs.
+- A hard puzzle's bigger hint names only the boxes to fill, and then says "The rest is arithmetic". In four puzzles of five, the steps also keep shortlists for other boxes along the way. Should the hint name those, at the cost of being longer?
+- Divisions are refused below 19 characters, or 21 if they're hard, although those with the smallest numbers are 2 narrower. Would the editor rather have a book of only those?
+- A page may use every line of its height before its form feed. Software that has already turned a full page may then add a blank one. Should each page leave a line spare?
 
 ## Rules that must always hold
 1. Every puzzle has exactly one solution, and that's the printed answer.

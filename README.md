@@ -36,7 +36,7 @@ Its small hint says where to start, and its bigger hint gives a route and one di
 
 The book is UTF-8 text with a form feed between pages. Print it in a monospaced font that has □ and the line-drawing characters. The default page is meant for 18-point type on A4 or Letter.
 
-A small page gets only the sums that fit it, and every choice fits 21 characters by 18 lines. If none fits, the command says what size it needs.
+A small page gets only the sizes of sum that fit it whatever their digits are, and every choice fits 21 characters by 18 lines. If no size fits, the command says what page it needs.
 
 | Difficulty | Multiplication | Divisor | The reader needs |
 |-|-|-|-|
@@ -49,21 +49,21 @@ The exit code is 1 if there aren't enough different puzzles, 2 for a wrong optio
 ## What's proved
 
 - A puzzle's answer is the one way to fill its boxes that gives a correctly worked sum, and no number begins with a hidden zero. Every puzzle is checked as it's set, by following its deductions until no box is open, and it's proved that one that passes keeps both rules. src/working.stet says what correctly worked means, and the solver's equations are proved to allow those sums and no others.
-- No deduction ever rules out a digit of a solution. A puzzle's steps begin from the puzzle alone, each takes up where the one before left off, and the last leaves no box open. Putting them into words is only tested.
-- A sum has a row for each part of its working, and each row is given its proper column. Drawing those rows as text is only tested.
+- No deduction ever rules out a digit of a solution. A puzzle's steps begin from the puzzle alone, each takes up where the one before left off, and the last leaves no box open. That each step follows from its reasons without a guess, and that all of them are printed, is only tested.
+- A sum has a row for each part of its working, and each row is given its proper column. Drawing those rows as text, with boxes in the puzzle and digits in the answer, is only tested.
 - A book has as many puzzles as were asked for, and their answers in the same order. The drawing of each puzzle is whole on one page, and so are its answer and the copy that goes with its steps.
 - Dealing drawings and paragraphs out to pages loses, repeats, splits and reorders none, and no page is too tall. A paragraph that's taller than a page is cut up first, which is only tested.
 - Once a book is made, the command exits with 0 only if it has written all of those pages, line for line, with a form feed between them.
 
-Each line's width is checked at run time, and no book is printed if one is too wide. The proofs are about the books that get made. That a reasonable request gets one is only tested.
+Each line's width is checked at run time, and no book is printed if one is too wide. The proofs are about the books that get made. That a reasonable request gets one, and that the page size and the count are those on the command line, is only tested.
 
 ## What's only tested
 
 A separate proofreader reads generated books from their text, and checks:
 
 - **The puzzles.** It solves each by brute force, and checks its columns, its rows' letters and its page.
-- **The steps.** It follows them on its own copy of the puzzle. Every reason has to be true, and every conclusion has to follow from the step's reasons, the puzzle, the filled boxes and the shortlists that the step repeats. A sentence that it can't read fails the test, so a new wording has to be taught to it.
+- **The steps.** It follows them on its own copy of the puzzle. Every reason has to be true, and every conclusion has to follow from the step's reasons, the puzzle, the filled boxes and the shortlists that the step repeats. No list may name an item twice. A sentence that it can't read fails the test, so a new wording has to be taught to it.
 - **The hints.** The small hint points to its own puzzle's first step that takes thought. The bigger hint lists the boxes that such steps fill, in order, and gives the first one's digit.
-- **The difficulty.** Each puzzle's size, techniques and shortlists match the table above, and a long book reaches each limit in it.
+- **The difficulty.** Each puzzle's size, techniques and shortlists match the table above, and a long book reaches each limit in it. A calculator alone can't fill its boxes.
 
-Other tests check the options and their defaults, the exit codes and the operations. They also check that the level below can't solve a puzzle, and that the setter stops only when no further digit can be hidden, and repeats no sum.
+Other tests check the options and their defaults, the exit codes and the operations. They also check that the level below can't solve a puzzle, even with a calculator, and that the setter stops only when no further digit can be hidden, and repeats no sum.
