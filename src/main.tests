@@ -138,3 +138,15 @@ test "a step about a number that ends in 00 doesn't list its zeros" with scenari
     _ = proofreader.check_book(text, :medium, width: 500, height: 30, count: 1)
   })
 }
+
+test "a hard puzzle's hints tell of the shortlist that it begins with" with scenarios {
+  hint = each(
+    "Start with A × B3 = C, and think about last digits. That gives only a shortlist.",
+    "Shortlist A3 by last digits, then find B2 by last digits, then B3 by last digits, "
+      + "then B1 by carries. The rest is arithmetic. To start you off, B2 is 5.",
+  )
+  with_tool(() => {
+    text = run_command("--difficulty hard --count 1 --seed 152 --width 500").stdout
+    expect text.lines().has(hint)
+  })
+}
