@@ -53,11 +53,9 @@ fn calculations(drawing: [Text]) -> List<Calculation> {
 
 fn is_known(figure: Figure, sheet: Sheet) -> Bool { figure.boxes.all(box => sheet.is_filled(box)) }
 
-// Does every calculation that it can. Returns the digits in reading order, with none for each box
-// that's still open.
-pub fn work_out(drawing: [Text]) -> List<Int?> {
+// Does every calculation that it can, and copies each digit that's brought down.
+pub fn fill_in(edit sheet: Sheet, drawing: [Text]) {
   possible = calculations(drawing)
-  var sheet = Sheet(drawing)
   while possible.first_where(each => {
     not is_known(each.output, sheet) and each.inputs.all(input => is_known(input, sheet))
   }) is some(next) {
@@ -68,7 +66,12 @@ pub fn work_out(drawing: [Text]) -> List<Int?> {
       value /= 10
     }
   }
+}
 
+// Returns the digits in reading order, with none for each box that the calculator leaves open.
+pub fn work_out(drawing: [Text]) -> List<Int?> {
+  var sheet = Sheet(drawing)
+  fill_in(edit sheet, drawing)
   sheet.digits.map((_, digits) => if digits is [digit] { some(digit) } else { none })
 }
 

@@ -14,12 +14,12 @@ fn place_of(name: Str) -> Int {
   })
 }
 
-fn box_at(figure: Figure, place: Int) -> Text? {
+pub fn box_at(figure: Figure, place: Int) -> Text? {
   copy try figure.boxes.reversed().get(place - figure.zeros)
 }
 
 // A product's factor takes part in every column.
-fn column_boxes(line: Line, place: Int) -> List<Text> {
+pub fn column_boxes(line: Line, place: Int) -> List<Text> {
   if line.relation is not :times { return line.operands.filter_map(each => box_at(each, place)) }
   box = box_at(line.operands[0], place) else return []
   [box, line.operands[1].boxes[0]]
@@ -69,7 +69,7 @@ fn read_carry(sentence: Str, line: Line, sheet: Sheet) -> (Int, List<Int>) {
   (place, carries)
 }
 
-fn from_to(low: Int, high: Int) -> List<Int> { List.filled_by(high - low + 1, at => low + at) }
+pub fn from_to(low: Int, high: Int) -> List<Int> { List.filled_by(high - low + 1, at => low + at) }
 
 // Checks that a rule such as "A2 × 6 + 4 must end in 8" has the column's digits and its carry.
 fn check_rule(rule: Str, operands: [Text], relation: Relation, carries: [Int], total: Str) {
@@ -90,7 +90,7 @@ fn check_rule(rule: Str, operands: [Text], relation: Relation, carries: [Int], t
 }
 
 // Returns every way to take one of the digits that each box may hold.
-fn fillings(boxes: [Text], sheet: Sheet) -> List<List<Int>> {
+pub fn fillings(boxes: [Text], sheet: Sheet) -> List<List<Int>> {
   var lists: List<List<Int>> = [[]]
   for box in boxes {
     lists = lists.flat_map(list => sheet.options(box).map(digit => list + [digit]))

@@ -4,6 +4,7 @@ import ./difficulty { Difficulty }
 import ./levels { check_level }
 import ./phrases { blanks, choices, unreadable }
 import ./reader { Finding, Move }
+import ./route_reader
 
 data Page { title: Text, blocks: List<List<Text>> }
 
@@ -62,7 +63,8 @@ fn hints_in(pages: [Page], title: Str) -> List<Text> {
   )
 }
 
-// It points to the first step that takes thought, and says whether any come before that.
+// It points to the first step that takes thought, and says whether any come before that. A reader
+// who goes there fills a box, unless she's warned that she won't.
 fn check_small_hint(hint: Str, moves: [Move]) {
   first = moves.filter(move => not move.is_direct)[0]
   opening = if moves[0].is_direct {
@@ -71,7 +73,9 @@ fn check_small_hint(hint: Str, moves: [Move]) {
     "Start with"
   }
 
-  expect hint == "{opening} {first.line_name}, and think about {first.technique.lower_ascii()}."
+  warning = if first.findings[0].digits.size > 1 { " That gives only a shortlist." } else { "" }
+  expect hint
+    == "{opening} {first.line_name}, and think about {first.technique.lower_ascii()}.{warning}"
 }
 
 // Its route has each box that's filled by more than arithmetic, in the order of the steps.
@@ -122,6 +126,7 @@ pub fn check_book(
   var checked = List<Checked>()
   for at, puzzle in puzzles {
     moves = check_puzzle(puzzle, blocks_in(pages, "Steps for {at + 1}"), answers[at])
+    route_reader.follow(puzzle, bigger_hints[at], answers[at])
     check_small_hint(small_hints[at], moves)
     check_bigger_hint(bigger_hints[at], moves)
     check_level(puzzle, moves, difficulty)
