@@ -4,7 +4,6 @@
 - SPEC.md names no output format and no unit for the page width. The book is plain text for a monospaced font, so the width is in characters. Would the editor rather have a typeset file?
 - SPEC.md speaks of pages, but gives them no height. She may choose that too, in lines.
 - SPEC.md doesn't say what makes a puzzle hard. Here it's the size of the numbers, and which kinds of deduction the reader needs.
-- A hard puzzle's bigger hint names only the boxes to fill, and then says "The rest is arithmetic". In four puzzles of five, the steps also keep shortlists for other boxes along the way. Should the hint name those, at the cost of being longer?
 - Divisions are refused below 19 characters, or 21 if they're hard, although those with the smallest numbers are 2 narrower. Would the editor rather have a book of only those?
 - A page may use every line of its height before its form feed. Software that has already turned a full page may then add a blank one. Should each page leave a line spare?
 
@@ -15,12 +14,17 @@
 4. Every digit stands in its proper column.
 5. No line is wider than the page, and no puzzle wraps or splits across pages.
 6. The editor gets the operations and the difficulty that she chose.
+7. A reader who follows the bigger hint's route needs nothing else but arithmetic and bringing down to fill every box.
 
 ## Other rules
 - A multiplier or a quotient uses the digits 2 to 9, each at most once. The reader isn't told so, and no deduction relies on it.
 - A final remainder of 0 is always shown, since hiding it would begin a number with a hidden zero. No step relies on that to rule out 0 for a one-digit remainder.
 - A puzzle is kept only if the level below can't solve it. An easy one needs more than plain arithmetic. At every level, arithmetic includes dividing one known number by another, such as the dividend by the divisor, even where the printed steps take another way.
 - A step repeats each shortlist that it relies on, so that the reader needn't look back.
+- The small hint ends with "That gives only a shortlist." if the step that it points to fills no box.
+- The bigger hint's route has an entry for each step headed Last digits, Carries or Size limits, in order. Its verb is "find" if the step fills its box, and "shortlist" if it doesn't. The digit given away is that of the first box that the route finds.
+- Entries that are next to each other in the route, with the same verb, box and technique, are given once. The verb is printed for the first entry, and then only where it changes.
+- A phrase such as "A3 by last digits" stays on one line where it fits, and its verb may end the line before. A hint that's taller than a page runs on.
 - A multiplication has at least 2 × 2 digits if it's easy, 3 × 2 if it's medium and 3 × 3 if it's hard.
 - With both operations, the puzzles alternate, beginning with a multiplication.
 - The setter gives up after 2,000 sums in a row that are repeats or too easy, and then prints no book.

@@ -16,7 +16,7 @@ The last of those sets this puzzle:
     ─────────
     □ □ □ □ □  E
 
-Its small hint says where to start, and its bigger hint gives a route and one digit. The third grade spells out every step, where B2 is the second digit of row B:
+Its small hint says where to start, and its bigger hint gives a route and one digit. A hard puzzle's route names the boxes to shortlist as well as those to find. The third grade spells out every step, where B2 is the second digit of row B:
 
     1. Last digits
     A × B2 = C reads □□3 × □ = 2665. In
@@ -63,7 +63,7 @@ A separate proofreader reads generated books from their text, and checks:
 
 - **The puzzles.** It solves each by brute force, and checks its columns, its rows' letters and its page.
 - **The steps.** It follows them on its own copy of the puzzle. Every reason has to be true, and every conclusion has to follow from the step's reasons, the puzzle, the filled boxes and the shortlists that the step repeats. No list may name an item twice. A sentence that it can't read fails the test, so a new wording has to be taught to it.
-- **The hints.** The small hint points to its own puzzle's first step that takes thought. The bigger hint lists the boxes that such steps fill, in order, and gives the first one's digit.
+- **The hints.** The small hint points to its own puzzle's first step that takes thought, and says if that gives only a shortlist. The bigger hint lists the boxes that such steps shortlist or find, in order, and gives the digit of the first one found. The proofreader also solves each puzzle from that route, without the steps, and with only arithmetic and bringing down besides.
 - **The difficulty.** Each puzzle's size, techniques and shortlists match the table above, and a long book reaches each limit in it. A calculator alone can't fill its boxes.
 
 Other tests check the options and their defaults, the exit codes and the operations. They also check that the level below can't solve a puzzle, even with a calculator, and that the setter stops only when no further digit can be hidden, and repeats no sum.

@@ -78,14 +78,29 @@ fn check_small_hint(hint: Str, moves: [Move]) {
     == "{opening} {first.line_name}, and think about {first.technique.lower_ascii()}.{warning}"
 }
 
-// Its route has each box that's filled by more than arithmetic, in the order of the steps.
+fn verb_for(move: Move) -> Text {
+  if move.findings[0].digits.size == 1 { "Find" } else { "Shortlist" }
+}
+
+fn task_for(move: Move) -> Text { "{move.findings[0].box} by {move.technique.lower_ascii()}" }
+
+// Its route follows the steps with these headings, and doesn't say the same thing twice in a row.
 fn check_bigger_hint(hint: Str, moves: [Move]) {
   some([route, box, digit]) =
-    blanks(hint, "Find _. The rest is arithmetic. To start you off, _ is _.") else unreadable(hint)
-  stops = moves.filter(move => not move.is_direct and move.findings[0].digits.size == 1)
-  expect route.split_text(", then ").map(stop => copy stop)
-    == stops.map(move => "{move.findings[0].box} by {move.technique.lower_ascii()}")
-  expect stops[0].findings == [Finding { box, digits: choices(digit) }]
+    blanks(hint, "_. The rest is arithmetic. To start you off, _ is _.") else unreadable(hint)
+  stops = moves.filter(move => move.technique is "Last digits" | "Carries" | "Size limits")
+  var entries: List<Text> = ["{verb_for(stops[0])} {task_for(stops[0])}"]
+  for at in 1..stops.size {
+    if verb_for(stops[at]) != verb_for(stops[at - 1]) {
+      entries.push("{verb_for(stops[at]).lower_ascii()} {task_for(stops[at])}")
+    } else if task_for(stops[at]) != task_for(stops[at - 1]) {
+      entries.push(task_for(stops[at]))
+    }
+  }
+
+  expect route == entries.join(", then ")
+  expect stops.filter(move => verb_for(move) == "Find")[0].findings
+    == [Finding { box, digits: choices(digit) }]
 }
 
 fn check_puzzle(puzzle: [Text], steps: [List<Text>], answer: [Text]) -> List<Move> {
