@@ -21,6 +21,7 @@
 - A final remainder of 0 is always shown, since hiding it would begin a number with a hidden zero. No step relies on that to rule out 0 for a one-digit remainder.
 - A puzzle is kept only if the level below can't solve it. An easy one needs more than plain arithmetic. At every level, arithmetic includes dividing one known number by another, such as the dividend by the divisor, even where the printed steps take another way.
 - A step repeats each shortlist that it relies on, so that the reader needn't look back.
+- In a book with hard puzzles, How to play ends with a paragraph that says what a shortlist is.
 - The small hint ends with "That gives only a shortlist." if the step that it points to fills no box.
 - The bigger hint's route has an entry for each step headed Last digits, Carries or Size limits, in order. Its verb is "find" if the step fills its box, and "shortlist" if it doesn't. The digit given away is that of the first box that the route finds.
 - Entries that are next to each other in the route, with the same verb, box and technique, are given once. The verb is printed for the first entry, and then only where it changes.

@@ -24,12 +24,20 @@ pub type Refusal = page_too_small(needed: PageSize) | ran_out(found: Int)
 // This leaves room for the longest word and the longest title.
 const min_prose_width = 16
 
-const instructions: List<Text> = [
+const basic_instructions: List<Text> = [
   "Each {box} hides one digit of a long multiplication or a long division. No number begins with a hidden 0.",
   "Each puzzle has just one solution, and you never need to guess.",
   "Each row has a letter. In the hints, B2 means the second digit of row B, counting from the left.",
   "The small hints say where to start, and the bigger hints give you a route. After those come all the steps, and then the answers.",
 ]
+
+const shortlist_instructions: List<Text> = [
+  "A shortlist is the few digits that a box could still hold. Note them down, and cross them out as you go.",
+]
+
+fn instructions(difficulty: Difficulty) -> List<Text> {
+  if difficulty is :hard { basic_instructions + shortlist_instructions } else { basic_instructions }
+}
 
 fn sum_block(number: Int, form: Form, shown: [Digit?]) -> Block {
   var lines: Block = ["Puzzle {number}", ""]
@@ -139,7 +147,7 @@ fn steps_section(number: Int, puzzle: Puzzle, page: PageSize) -> Section {
   Section { title: steps_title(number), blocks }
 }
 
-fn sections(puzzles: [Puzzle], page: PageSize) -> List<Section> {
+fn sections(puzzles: [Puzzle], difficulty: Difficulty, page: PageSize) -> List<Section> {
   claim blocks_under("Puzzles", result).size == puzzles.size
   claim blocks_under("Answers", result).size == puzzles.size
   claim every at, puzzle in puzzles {
@@ -168,7 +176,7 @@ fn sections(puzzles: [Puzzle], page: PageSize) -> List<Section> {
   var all: List<Section> = [
     Section {
       title: "How to play",
-      blocks: instructions.flat_map(text => paragraph(wrap(text, page.width), page)),
+      blocks: instructions(difficulty).flat_map(text => paragraph(wrap(text, page.width), page)),
     },
     Section { title: "Puzzles", blocks: questions },
     hint_section("Small hints", puzzles, page, hints.small_hint),
@@ -215,5 +223,5 @@ pub fn make(request: Request) -> List<Page> {
     }
   }
 
-  pages.lay_out(sections(set_puzzles(request), request.page), request.page)
+  pages.lay_out(sections(set_puzzles(request), request.difficulty, request.page), request.page)
 }

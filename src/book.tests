@@ -21,6 +21,18 @@ test "the book begins with the rules that its hints rely on" {
   expect text.contains("B2 means the second digit of row B, counting from the left.")
 }
 
+test "only a hard book's instructions end by explaining shortlists" {
+  difficulty = each(Difficulty.all)
+  text = make(Request { ..request, difficulty })[0].lines.join(" ")
+  ending = if difficulty is :hard {
+    "A shortlist is the few digits that a box could still hold. Note them down, and cross them out as you go."
+  } else {
+    "After those come all the steps, and then the answers."
+  }
+
+  expect text.trim().ends_with(ending)
+}
+
 test "the operations take turns" {
   operations = set_puzzles(Request { ..request, count: 3 }).map(puzzle => puzzle.form.operation)
   expect operations == [:multiplication, :division, :multiplication]
