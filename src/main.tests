@@ -1,8 +1,11 @@
 // These tests run the real main on a simulated machine.
+import codec
+import sha256
 import server/scenarios { CommandResult, run_command }
 import ./brute_force { is_multiplication, read_numbers }
 import ./levels
 import ./proofreader
+import ./samples
 
 fn with_tool(scene: fn()) { scenarios.run(main, autostart: false, scene) }
 
@@ -41,6 +44,11 @@ test "a page that's too small is refused, with the size that would do" with scen
     expect run_command("--width 20 --difficulty hard") == CommandResult {
       exit_code: 2,
       stderr: "missing-digits: these puzzles need at least --width 21 --height 18\n",
+    }
+
+    expect run_command("--operations division --width 18 --seed 1") == CommandResult {
+      exit_code: 2,
+      stderr: "missing-digits: these puzzles need at least --width 19 --height 15\n",
     }
   })
 }
@@ -148,5 +156,34 @@ test "a hard puzzle's hints tell of the shortlist that it begins with" with scen
   with_tool(() => {
     text = run_command("--difficulty hard --count 1 --seed 152 --width 500").stdout
     expect text.lines().has(hint)
+  })
+}
+
+fn hint_lines(text: Str) -> List<Text> {
+  var found = List<Text>()
+  for page in text.split('\u{c}') {
+    lines = page.lines().map(line => copy line)
+    if lines[0].ends_with(" hints") { found += lines[2..].filter(line => not line.is_empty()) }
+  }
+
+  found
+}
+
+test "the sample books come out exactly" with scenarios {
+  sample = each(samples.books)
+  with_tool(() => {
+    outcome = run_command(sample.arguments)
+    expect outcome.exit_code == 0
+    expect hint_lines(outcome.stdout).join("\n") == sample.hints
+    expect codec.hex(sha256.sha256(outcome.stdout)) == sample.digest
+  })
+}
+
+test "a hard puzzle's hints fit the smallest page that the puzzle does" with scenarios {
+  with_tool(() => {
+    outcome = run_command(
+      "--seed 1 --count 10 --difficulty hard --operations multiplication --width 16 --height 14"
+    )
+    _ = proofreader.check_book(outcome.stdout, :hard, width: 16, height: 14, count: 10)
   })
 }

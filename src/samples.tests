@@ -1,0 +1,149 @@
+// Books that the owner has specified, character for character.
+
+// Only the hints are written out. The digest is the SHA-256 of the whole book.
+pub data Sample { arguments: Text, hints: Text, digest: Text }
+
+pub const books: List<Sample> = [
+  // The route begins with a shortlist.
+  Sample {
+    arguments: "--difficulty hard --count 1 --seed 152",
+    hints: """
+      Puzzle 1
+      Start with A × B3 = C, and think about
+      last digits. That gives only a
+      shortlist.
+      Puzzle 1
+      Shortlist A3 by last digits, then find
+      B2 by last digits, then
+      B3 by last digits, then B1 by carries.
+      The rest is arithmetic. To start you
+      off, B2 is 5.
+      """,
+    digest: "d6cd0309660f8a34435b00b7306e0f6e9aa95c8f121215cc0434159af491375a",
+  },
+  // The route begins with a find, so the small hint has no warning.
+  Sample {
+    arguments: "--difficulty hard --count 1 --seed 49",
+    hints: """
+      Puzzle 1
+      Start with the addition, and think about
+      last digits.
+      Puzzle 1
+      Find C5 by last digits, then shortlist
+      A4 by last digits, then find
+      B1 by last digits, then
+      B3 by last digits, then
+      B2 by last digits. The rest is
+      arithmetic. To start you off, C5 is 4.
+      """,
+    digest: "88d7cbbd510233ef13f01001d3fd1ed7a87883017a8ce855bcd344344e1da7d2",
+  },
+  // Two steps in a row shortlist A1 by size limits, and make one entry.
+  Sample {
+    arguments: "--difficulty hard --count 1 --seed 265",
+    hints: """
+      Puzzle 1
+      Start with the addition, and think about
+      carries. That gives only a shortlist.
+      Puzzle 1
+      Shortlist C1 by carries, then
+      A1 by size limits, then
+      B1 by size limits, then find
+      B1 by last digits, then B2 by carries.
+      The rest is arithmetic. To start you
+      off, B1 is 5.
+      """,
+    digest: "60f6861badcf5add78d201c6a9818511487f75701a6e1a70e388a4cf4ed310dc",
+  },
+  // Bringing down isn't in the route, and F3 is shortlisted and then found by the same technique.
+  Sample {
+    arguments: "--difficulty hard --operations division --count 1 --seed 100",
+    hints: """
+      Puzzle 1
+      Fill in what you can work out directly.
+      Then look at the subtraction of row H,
+      and think about carries. That gives only
+      a shortlist.
+      Puzzle 1
+      Shortlist G1 by carries, then
+      F3 by last digits, then find
+      F3 by last digits, then
+      G1 by last digits, then shortlist
+      B2 by last digits, then
+      A1 by last digits, then find
+      A1 by size limits, then A3 by carries.
+      The rest is arithmetic. To start you
+      off, F3 is 2.
+      """,
+    digest: "df7cf54f37c184a0039d97c1bf4fd63d5bb24136efb276af82d68abbc5d6cb3c",
+  },
+  // A4 is shortlisted twice, but not in a row, and the hint runs over three pages.
+  Sample {
+    arguments: "--difficulty hard --count 1 --seed 1 --width 21 --height 18",
+    hints: """
+      Puzzle 1
+      Start with the
+      addition, and think
+      about size limits.
+      That gives only a
+      shortlist.
+      Puzzle 1
+      Shortlist
+      E1 by size limits,
+      then C2 by carries,
+      then
+      A1 by size limits,
+      then
+      B3 by size limits,
+      then
+      A4 by last digits,
+      then
+      B2 by last digits,
+      then find
+      B2 by size limits,
+      then A1 by carries,
+      then D1 by carries,
+      then
+      A2 by size limits,
+      then
+      B3 by size limits,
+      then shortlist
+      A4 by last digits,
+      then find
+      A4 by last digits,
+      then shortlist
+      A3 by carries, then
+      find
+      A3 by size limits.
+      The rest is
+      arithmetic. To start
+      you off, B2 is 5.
+      """,
+    digest: "c5c92a452f176dc2b5e2a970e61e70903913993008f26adabcbea7ab4fa2f72d",
+  },
+  // A medium book has no shortlists.
+  Sample {
+    arguments: "--difficulty medium --count 2 --seed 7",
+    hints: """
+      Puzzle 1
+      Start with A × B3 = C, and think about
+      last digits.
+      Puzzle 2
+      Start with the subtraction of row F, and
+      think about last digits.
+      Puzzle 1
+      Find B3 by last digits, then
+      B2 by last digits, then A2 by carries,
+      then A1 by size limits, then
+      B1 by carries. The rest is arithmetic.
+      To start you off, B3 is 3.
+      Puzzle 2
+      Find E3 by last digits, then
+      G1 by carries, then D2 by carries, then
+      A2 by size limits, then A1 by carries.
+      The rest is arithmetic. To start you
+      off, E3 is 2.
+      """,
+    digest: "7fe59b45d0b391047c7e08f9543cd0dd459307dc0ec7301877de74a1ff7ce444",
+  },
+]
