@@ -1,11 +1,7 @@
 # Notes
 
 ## Open questions
-- SPEC.md names no output format and no unit for the page width. The book is plain text for a monospaced font, so the width is in characters. Would the editor rather have a typeset file?
-- SPEC.md speaks of pages, but gives them no height. She may choose that too, in lines.
-- SPEC.md doesn't say what makes a puzzle hard. Here it's the size of the numbers, and which kinds of deduction the reader needs.
-- Divisions are refused below 19 characters, or 21 if they're hard, although those with the smallest numbers are 2 narrower. Would the editor rather have a book of only those?
-- A page may use every line of its height before its form feed. Software that has already turned a full page may then add a blank one. Should each page leave a line spare?
+None.
 
 ## Rules that must always hold
 1. Every puzzle has exactly one solution, and that's the printed answer.
@@ -27,6 +23,7 @@
 - Entries that are next to each other in the route, with the same verb, box and technique, are given once. The verb is printed for the first entry, and then only where it changes.
 - A phrase such as "A3 by last digits" stays on one line where it fits, and its verb may end the line before. A hint that's taller than a page runs on.
 - A multiplication has at least 2 × 2 digits if it's easy, 3 × 2 if it's medium and 3 × 3 if it's hard.
+- Divisions are refused below 19 characters, or 21 if they're hard, so that no book has only the smallest ones.
 - With both operations, the puzzles alternate, beginning with a multiplication.
 - The setter gives up after 2,000 sums in a row that are repeats or too easy, and then prints no book.
 - Each grade of hint, each puzzle's steps and the answers begin a new page, so that looking one up gives no more away.

@@ -34,7 +34,7 @@ Its small hint says where to start, and its bigger hint gives a route and one di
 | `--count` | how many puzzles | 6 |
 | `--seed` | the same seed and options give the same book | a new one, shown on standard error |
 
-The book is UTF-8 text with a form feed between pages. Print it in a monospaced font that has □ and the line-drawing characters. The default page is meant for 18-point type on A4 or Letter.
+The book is UTF-8 text with a form feed between pages. Print it in a monospaced font that has □ and the line-drawing characters. The default page is meant for 18-point type on A4 or Letter. A page may use all of its lines, so if your software adds blank pages, lower `--height` by one.
 
 A small page gets only the sizes of sum that fit it whatever their digits are, and every choice fits 21 characters by 18 lines. If no size fits, the command says what page it needs.
 
@@ -44,7 +44,7 @@ A small page gets only the sizes of sum that fit it whatever their digits are, a
 | medium | up to 4 × 2 or 3 × 3 | 2 or 3 | carries or size limits too, and each step still fills a box |
 | hard | up to 4 × 3 | 2 or 3 | to keep shortlists of up to four digits for a box, too |
 
-The exit code is 1 if there aren't enough different puzzles, 2 for a wrong option or a page that's too small, and 3 if output was lost.
+The exit code is 1 if there aren't enough different puzzles, 2 for a wrong option or a page that's too small, and 3 if output was lost. A closed pipe, as with `| head`, ends the command with 141.
 
 ## What's proved
 
