@@ -1,7 +1,8 @@
 # Notes
 
 ## Open questions
-None.
+- When a replacement ties with another puzzle of its level, which "was set first"? For now the replacement counts as set when a larger count would give it, and doesn't take the turn of the puzzle that it replaces.
+- What should Contents do when a page number leaves no room for dots? At 21 characters, that's when the medium puzzles begin on page 10,000 or later. For now the line has no dots. From page 100,000 it would be wider than the page, so rule 5 wins, and the book is refused with exit 2.
 
 ## Rules that must always hold
 1. Every puzzle has exactly one solution, and that's the printed answer.
@@ -9,8 +10,10 @@ None.
 3. No number begins with a hidden zero.
 4. Every digit stands in its proper column.
 5. No line is wider than the page, and no puzzle wraps or splits across pages.
-6. The editor gets the operations and the difficulty that she chose.
+6. The editor gets the operations and the difficulty that she chose. In a graded book, each puzzle is of the level that its part names.
 7. A reader who follows the bigger hint's route needs nothing else but arithmetic and bringing down to fill every box.
+8. Every page number that a graded book gives is right: the part, or that puzzle's own hint, steps or answer, begins on that page.
+9. No sum appears twice in a book.
 
 ## Other rules
 - A multiplier or a quotient uses the digits 2 to 9, each at most once. The reader isn't told so, and no deduction relies on it.
@@ -24,6 +27,13 @@ None.
 - A phrase such as "A3 by last digits" stays on one line where it fits, and its verb may end the line before. A hint that's taller than a page runs on.
 - A multiplication has at least 2 × 2 digits if it's easy, 3 × 2 if it's medium and 3 × 3 if it's hard.
 - Divisions are refused below 19 characters, or 21 if they're hard, so that no book has only the smallest ones.
-- With both operations, the puzzles alternate, beginning with a multiplication.
+- With both operations, the puzzles alternate, beginning with a multiplication. Each level of a graded book is set that way, and then sorted.
 - The setter gives up after 2,000 sums in a row that are repeats or too easy, and then prints no book.
 - Each grade of hint, each puzzle's steps and the answers begin a new page, so that looking one up gives no more away.
+- A level of a graded book has the puzzles that `--difficulty` and `--count` give with the same seed, operations and width, on a page two lines shorter.
+- A puzzle whose sum is in an easier level is replaced by the next one of its operation that a larger count would give, and whose sum isn't in the book yet. If that count would be refused, the level has run out.
+- Two sums are the same if they have the same operation and the same rows, so 234 × 567 isn't a repeat of 567 × 234.
+- Within a level, the puzzle with fewer steps headed Last digits, Carries or Size limits comes first. A tie goes to the one with fewer steps in all, and then to the one that was set first.
+- Contents has a line for each later part, with one for all the steps. A line is the name, a space, dots, a space and the part's first page, and is exactly as wide as the page.
+- A hint's "More" or "Steps" line is part of the hint when pages are filled, so a hint that runs on may leave just that line for its last page.
+- A graded book needs 21 characters, and two lines more than a book of its most demanding level. A level with no puzzles makes no demand. A page that's too small is refused before any level can run out.
