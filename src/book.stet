@@ -71,14 +71,14 @@ fn page_for(shape: Shape) -> PageSize {
   PageSize { width, height: block.size + margin_lines }
 }
 
-fn Request.shapes(self, operation: Operation) -> List<Shape> {
+pub fn Request.shapes(self, operation: Operation) -> List<Shape> {
   @difficulty.shapes(operation).filter(shape => {
     needed = page_for(shape)
     needed.width <= @page.width and needed.height <= @page.height
   })
 }
 
-fn Request.smallest_page(self) -> PageSize {
+pub fn Request.smallest_page(self) -> PageSize {
   var page = PageSize { width: 0, height: 0 }
   for operation in @operations {
     needed = page_for(@difficulty.shapes(operation)[0])
@@ -91,7 +91,7 @@ fn Request.smallest_page(self) -> PageSize {
   page
 }
 
-fn set_puzzles(request: Request) -> List<Puzzle> {
+pub fn set_puzzles(request: Request) -> List<Puzzle> {
   claim if succeeds { result.size == max(request.count, 0) }
 
   shapes = request.operations.map(operation => request.shapes(operation))

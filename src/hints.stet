@@ -5,7 +5,7 @@ import ./prose { listed, unbroken }
 import ./puzzles { Puzzle, Step }
 
 // Bringing a digit down counts as arithmetic.
-fn needs_thought(step: Step) -> Bool { step.deduction.argument is not :arithmetic }
+pub fn needs_thought(step: Step) -> Bool { step.deduction.argument is not :arithmetic }
 
 fn leaves_shortlist(step: Step) -> Bool { step.after.is_open(step.deduction.cells[0]) }
 

@@ -1,0 +1,114 @@
+// Chooses a graded book's puzzles, and puts them in order from the easiest to the hardest.
+import ./book { Refusal, Request }
+import ./difficulty { Difficulty }
+import ./hints { needs_thought }
+import ./pages { PageSize }
+import ./puzzles { Puzzle }
+import ./setter { Setter }
+import ./sums { Operation }
+
+pub type Count = Int where it >= 0
+
+// What the editor asks for, with how many puzzles she wants of each level.
+pub data GradedRequest {
+  page: PageSize,
+  operations: List<Operation>,
+  easy: Count,
+  medium: Count,
+  hard: Count,
+  seed: Int,
+} where operations.size > 0
+
+pub data LevelRanOut { difficulty: Difficulty, found: Int }
+
+const min_width = 21
+
+// The lines under a puzzle's heading that give the pages of its hint and its answer.
+const reference_lines = 2
+
+// Returns the book of one difficulty that a level takes its puzzles from.
+fn GradedRequest.level(self, difficulty: Difficulty) -> Request {
+  Request {
+    page: PageSize { ..@page, height: @page.height - reference_lines },
+    operations: @operations,
+    difficulty,
+    count: match difficulty {
+      :easy => @easy
+      :medium => @medium
+      :hard => @hard
+    },
+    seed: @seed,
+  }
+}
+
+fn GradedRequest.smallest_page(self) -> PageSize {
+  var page = PageSize { width: min_width, height: 0 }
+  for difficulty in Difficulty.all {
+    level = @level(difficulty)
+    if level.count == 0 { continue }
+
+    needed = level.smallest_page()
+    page.width = max(page.width, needed.width)
+    page.height = max(page.height, needed.height + reference_lines)
+  }
+
+  page
+}
+
+// What makes two sums the same. Their digits alone don't say where each row ends.
+data SumKey { operation: Operation, rows: List<Int> }
+
+fn sum_key(puzzle: Puzzle) -> SumKey {
+  SumKey {
+    operation: puzzle.form.operation,
+    rows: puzzle.form.rows.map(row => row.number.value(puzzle.answer)),
+  }
+}
+
+fn effort(puzzle: Puzzle) -> (Int, Int) {
+  (puzzle.steps.count(step => needs_thought(step)), puzzle.steps.size)
+}
+
+// Counts the puzzles that a book has of the operation with this turn.
+fn share(level: Request, turn: Size) -> Int {
+  turns = level.operations.size
+  level.count / turns + if turn < level.count % turns { 1 } else { 0 }
+}
+
+// Sets a level's puzzles on sums that aren't yet `used`, and sorts them.
+fn set_level(level: Request, edit used: Set<SumKey>) -> List<Puzzle> {
+  shapes = level.operations.map(operation => level.shapes(operation))
+  var wanted = List.filled_by(shapes.size, turn => share(level, turn))
+  var setter = Setter(level.seed, level.difficulty), puzzles = List<Puzzle>(), turn = 0
+  while puzzles.size < level.count {
+    // An operation that has its share still takes its turn, as it would with a larger count.
+    puzzle = setter.next(shapes[turn])
+      else fail LevelRanOut { difficulty: level.difficulty, found: puzzles.size }
+    key = sum_key(puzzle)
+    if wanted[turn] > 0 and not used.has(key) {
+      wanted[turn] -= 1
+      used.add(key)
+      puzzles.push(puzzle)
+    }
+
+    turn = (turn + 1) % shapes.size
+  }
+
+  // The sort is stable, so a tie goes to the puzzle that was set first.
+  puzzles.sort_by(puzzle => effort(puzzle))
+  puzzles
+}
+
+// Returns the easy puzzles, then the medium ones and then the hard ones.
+pub fn set_puzzles(request: GradedRequest) -> List<Puzzle> {
+  needed = request.smallest_page()
+  if request.page.width < needed.width or request.page.height < needed.height {
+    fail Refusal.page_too_small(needed)
+  }
+
+  var used = Set<SumKey>()
+  easy = set_level(request.level(:easy), edit used)
+  medium = set_level(request.level(:medium), edit used)
+  hard = set_level(request.level(:hard), edit used)
+  easy + medium + hard
+}

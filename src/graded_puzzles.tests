@@ -1,0 +1,99 @@
+import ./drawing
+
+const request = GradedRequest {
+  page: PageSize { width: 40, height: 30 },
+  operations: [:multiplication, :division],
+  easy: 4,
+  medium: 4,
+  hard: 0,
+  seed: 306,
+}
+
+fn worked(puzzle: Puzzle) -> Text {
+  drawing.draw(puzzle.form, puzzle.answer.map(digit => some(digit))).join("\n")
+}
+
+// The owner's rules for a level, a sentence at a time. `easier` has the sums of the levels before.
+fn model_level(plain: Request, easier: [Text]) -> List<Text> {
+  longer = book.set_puzzles(Request { ..plain, count: 2 * plain.count + 20 })
+  sums = longer.map(worked)
+  var chosen = List.filled_by(plain.count, at => Int(at))
+  for at in 0..plain.count {
+    if not easier.has(sums[at]) { continue }
+    var next = plain.count
+    while longer[next].form.operation != longer[at].form.operation
+        or easier.has(sums[next])
+        or chosen.has(next) {
+      next += 1
+    }
+
+    chosen[at] = next
+  }
+
+  ranks = chosen.map(at => {
+    headings = hints.worked_steps(longer[at]).map(step => step.heading)
+    thoughtful = headings.count(
+      heading => ["Last digits", "Carries", "Size limits"].any(name => heading.ends_with(name))
+    )
+    (thoughtful, headings.size, at)
+  })
+
+  ranks.sorted().map(rank => sums[rank.2])
+}
+
+fn plain_book(wanted: GradedRequest, difficulty: Difficulty, count: Int) -> Request {
+  page = PageSize { width: wanted.page.width, height: wanted.page.height - 2 }
+  Request { page, operations: wanted.operations, difficulty, count, seed: wanted.seed }
+}
+
+fn model(wanted: GradedRequest) -> List<Text> {
+  easy = model_level(plain_book(wanted, :easy, wanted.easy), [])
+  medium = model_level(plain_book(wanted, :medium, wanted.medium), easy)
+  easy + medium + model_level(plain_book(wanted, :hard, wanted.hard), easy + medium)
+}
+
+test "a medium puzzle on an easy puzzle's sum is replaced" {
+  repeat = worked(book.set_puzzles(plain_book(request, :easy, 4))[3])
+  expect worked(book.set_puzzles(plain_book(request, :medium, 4))[3]) == repeat
+
+  sums = set_puzzles(request).map(worked)
+  expect sums.count(sum => sum == repeat) == 1
+  expect sums == model(request)
+}
+
+test "each level has a plain book's puzzles, in order of effort" {
+  wanted = GradedRequest { ..request, easy: 15, medium: each(0, 7), hard: 3, seed: each(0..3) }
+  expect set_puzzles(wanted).map(worked) == model(wanted)
+}
+
+test "a level has only the sums that fit a page two lines shorter" {
+  page = PageSize { width: 40, height: each(17..=20) }
+  wanted = GradedRequest { ..request, page, easy: 0, medium: 10 }
+  expect set_puzzles(wanted).map(worked) == model_level(plain_book(wanted, :medium, 10), [])
+}
+
+// Real repeats are rare, so this tries every choice of them among a level's first seven sums.
+test "each repeat gets the next unused sum of its operation" {
+  set_time_limit(120s)
+  level = plain_book(request, :easy, each(3, 4))
+  first = book.set_puzzles(Request { ..level, count: 7 })
+  repeats = first.filter(_ => each(false, true))
+  var used = Set.of(repeats.map(sum_key))
+  expect set_level(level, edit used).map(worked) == model_level(level, repeats.map(worked))
+}
+
+test "a graded book needs 21 characters, and two more lines than its most demanding level" {
+  (operation, hard, height) = each(
+    (Operation.multiplication, 0, 15),
+    (Operation.multiplication, 1, 16),
+    (Operation.division, 0, 17),
+    (Operation.division, 1, 20),
+  )
+  page = PageSize { width: 21, height }
+  wanted = GradedRequest { ..request, page, operations: [operation], hard }
+  expect wanted.smallest_page() == page
+  expect set_puzzles(wanted).size == 8 + hard
+
+  smaller = each(PageSize { ..page, width: 20 }, PageSize { ..page, height: height - 1 })
+  expect set_puzzles(GradedRequest { ..wanted, page: smaller }) fails Refusal.page_too_small(_)
+}
