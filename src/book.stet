@@ -39,17 +39,19 @@ fn instructions(difficulty: Difficulty) -> List<Text> {
   if difficulty is :hard { basic_instructions + shortlist_instructions } else { basic_instructions }
 }
 
+pub fn heading(number: Int) -> Text { "Puzzle {number}" }
+
 fn sum_block(number: Int, form: Form, shown: [Digit?]) -> Block {
-  var lines: Block = ["Puzzle {number}", ""]
+  var lines: Block = [heading(number), ""]
   lines.append(drawing.draw(form, shown))
   lines
 }
 
-fn question_block(number: Int, puzzle: Puzzle) -> Block {
+pub fn question_block(number: Int, puzzle: Puzzle) -> Block {
   sum_block(number, puzzle.form, puzzle.shown)
 }
 
-fn answer_block(number: Int, puzzle: Puzzle) -> Block {
+pub fn answer_block(number: Int, puzzle: Puzzle) -> Block {
   sum_block(number, puzzle.form, puzzle.answer.map(digit => some(digit)))
 }
 
@@ -108,8 +110,22 @@ pub fn set_puzzles(request: Request) -> List<Puzzle> {
 }
 
 // Unlike a puzzle, a paragraph that's taller than the page may run on to the next.
-fn paragraph(lines: [Text], page: PageSize) -> List<Block> {
+pub fn paragraph(lines: [Text], page: PageSize) -> List<Block> {
   lines.chunks(page.height - margin_lines).map(chunk => copy chunk)
+}
+
+// The difficulty is that of the book's hardest puzzles.
+pub fn instructions_section(difficulty: Difficulty, page: PageSize) -> Section {
+  claim result.title == "How to play"
+
+  Section {
+    title: "How to play",
+    blocks: instructions(difficulty).flat_map(text => paragraph(wrap(text, page.width), page)),
+  }
+}
+
+pub fn hint_lines(number: Int, hint: Str, width: Int) -> List<Text> {
+  wrap(heading(number), width) + wrap(hint, width)
 }
 
 fn hint_section(
@@ -122,20 +138,20 @@ fn hint_section(
 
   var blocks = List<Block>()
   for at, puzzle in puzzles {
-    blocks += paragraph(wrap("Puzzle {at + 1}", page.width) + wrap(hint(puzzle), page.width), page)
+    blocks += paragraph(hint_lines(at + 1, hint(puzzle), page.width), page)
   }
 
   Section { title, blocks }
 }
 
-fn steps_title(number: Int) -> Text {
+pub fn steps_title(number: Int) -> Text {
   claim result != "Puzzles" and result != "Answers"
 
   "Steps for {number}"
 }
 
 // The puzzle is drawn again, so that the reader can fill it in without turning back.
-fn steps_section(number: Int, puzzle: Puzzle, page: PageSize) -> Section {
+pub fn steps_section(number: Int, puzzle: Puzzle, page: PageSize) -> Section {
   claim result.title == steps_title(number)
   claim result.blocks.first() == question_block(number, puzzle)
 
@@ -174,10 +190,7 @@ fn sections(puzzles: [Puzzle], difficulty: Difficulty, page: PageSize) -> List<S
   }
 
   var all: List<Section> = [
-    Section {
-      title: "How to play",
-      blocks: instructions(difficulty).flat_map(text => paragraph(wrap(text, page.width), page)),
-    },
+    instructions_section(difficulty, page),
     Section { title: "Puzzles", blocks: questions },
     hint_section("Small hints", puzzles, page, hints.small_hint),
     hint_section("Bigger hints", puzzles, page, hints.bigger_hint),
