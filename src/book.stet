@@ -145,13 +145,13 @@ fn hint_section(
 }
 
 pub fn steps_title(number: Int) -> Text {
-  claim result != "Puzzles" and result != "Answers"
+  claim result.starts_with("Steps")
 
   "Steps for {number}"
 }
 
 // The puzzle is drawn again, so that the reader can fill it in without turning back.
-pub fn steps_section(number: Int, puzzle: Puzzle, page: PageSize) -> Section {
+fn steps_section(number: Int, puzzle: Puzzle, page: PageSize) -> Section {
   claim result.title == steps_title(number)
   claim result.blocks.first() == question_block(number, puzzle)
 
@@ -163,6 +163,44 @@ pub fn steps_section(number: Int, puzzle: Puzzle, page: PageSize) -> Section {
   Section { title: steps_title(number), blocks }
 }
 
+// Every book ends with each puzzle's steps, and then the answers.
+pub fn solution_sections(puzzles: [Puzzle], page: PageSize) -> List<Section> {
+  claim every title: Text {
+    title.starts_with("Steps") or title == "Answers" or blocks_under(title, result) == []
+  }
+
+  claim blocks_under("Answers", result).size == puzzles.size
+  claim every at, puzzle in puzzles {
+    blocks_under("Answers", result)[at] == answer_block(at + 1, puzzle)
+      and blocks_under(steps_title(at + 1), result).has(question_block(at + 1, puzzle))
+  }
+
+  var all = List<Section>(), answers = List<Block>()
+  for at, puzzle in puzzles {
+    invariant answers.size == at and all.size == at
+    invariant every done in 0..at {
+      answers[done] == answer_block(done + 1, puzzles[done])
+        and all[done].title == steps_title(done + 1)
+        and all[done].blocks.has(question_block(done + 1, puzzles[done]))
+    }
+
+    invariant every title: Text { title.starts_with("Steps") or blocks_under(title, all) == [] }
+
+    all.push(steps_section(at + 1, puzzle, page))
+    answers.push(answer_block(at + 1, puzzle))
+  }
+
+  all.push(Section { title: "Answers", blocks: answers })
+  prove blocks_under("Answers", all) == all[all.size - 1].blocks
+  prove every at, puzzle in puzzles {
+    blocks_under(all[at].title, all).has(question_block(at + 1, puzzle))
+  } by {
+    block_is_under_title(all, at, question_block(at + 1, puzzle))
+  }
+
+  all
+}
+
 fn sections(puzzles: [Puzzle], difficulty: Difficulty, page: PageSize) -> List<Section> {
   claim blocks_under("Puzzles", result).size == puzzles.size
   claim blocks_under("Answers", result).size == puzzles.size
@@ -172,22 +210,8 @@ fn sections(puzzles: [Puzzle], difficulty: Difficulty, page: PageSize) -> List<S
       and blocks_under(steps_title(at + 1), result).has(question_block(at + 1, puzzle))
   }
 
-  var questions = List<Block>(), answers = List<Block>(), steps = List<Section>()
-  for at, puzzle in puzzles {
-    invariant questions.size == at and answers.size == at and steps.size == at
-    invariant every done in 0..at {
-      questions[done] == question_block(done + 1, puzzles[done])
-        and answers[done] == answer_block(done + 1, puzzles[done])
-        and steps[done].title == steps_title(done + 1)
-        and steps[done].blocks.has(questions[done])
-    }
-
-    invariant blocks_under("Puzzles", steps) == [] and blocks_under("Answers", steps) == []
-
-    questions.push(question_block(at + 1, puzzle))
-    answers.push(answer_block(at + 1, puzzle))
-    steps.push(steps_section(at + 1, puzzle, page))
-  }
+  var questions = List<Block>()
+  for at, puzzle in puzzles { questions.push(question_block(at + 1, puzzle)) }
 
   var all: List<Section> = [
     instructions_section(difficulty, page),
@@ -195,19 +219,7 @@ fn sections(puzzles: [Puzzle], difficulty: Difficulty, page: PageSize) -> List<S
     hint_section("Small hints", puzzles, page, hints.small_hint),
     hint_section("Bigger hints", puzzles, page, hints.bigger_hint),
   ]
-  spec front = all
-  prove blocks_under("Puzzles", front) == front[1].blocks and blocks_under("Answers", front) == []
-  all.append(steps)
-  prove blocks_under("Puzzles", all) == front[1].blocks and blocks_under("Answers", all) == []
-  all.push(Section { title: "Answers", blocks: answers })
-  prove blocks_under("Puzzles", all) == front[1].blocks
-  prove blocks_under("Answers", all) == all[all.size - 1].blocks
-  prove every at in 0..puzzles.size {
-    blocks_under(all[4 + at].title, all).has(front[1].blocks[at])
-  } by {
-    block_is_under_title(all, 4 + at, front[1].blocks[at])
-  }
-
+  all.append(solution_sections(puzzles, page))
   all
 }
 
