@@ -35,8 +35,8 @@ const shortlist_instructions: List<Text> = [
   "A shortlist is the few digits that a box could still hold. Note them down, and cross them out as you go.",
 ]
 
-fn instructions(difficulty: Difficulty) -> List<Text> {
-  if difficulty is :hard { basic_instructions + shortlist_instructions } else { basic_instructions }
+fn instructions(has_shortlists: Bool) -> List<Text> {
+  if has_shortlists { basic_instructions + shortlist_instructions } else { basic_instructions }
 }
 
 pub fn heading(number: Int) -> Text { "Puzzle {number}" }
@@ -114,13 +114,12 @@ pub fn paragraph(lines: [Text], page: PageSize) -> List<Block> {
   lines.chunks(page.height - margin_lines).map(chunk => copy chunk)
 }
 
-// The difficulty is that of the book's hardest puzzles.
-pub fn instructions_section(difficulty: Difficulty, page: PageSize) -> Section {
+pub fn instructions_section(page: PageSize, has_shortlists: Bool) -> Section {
   claim result.title == "How to play"
 
   Section {
     title: "How to play",
-    blocks: instructions(difficulty).flat_map(text => paragraph(wrap(text, page.width), page)),
+    blocks: instructions(has_shortlists).flat_map(text => paragraph(wrap(text, page.width), page)),
   }
 }
 
@@ -214,7 +213,7 @@ fn sections(puzzles: [Puzzle], difficulty: Difficulty, page: PageSize) -> List<S
   for at, puzzle in puzzles { questions.push(question_block(at + 1, puzzle)) }
 
   var all: List<Section> = [
-    instructions_section(difficulty, page),
+    instructions_section(page, has_shortlists: difficulty is :hard),
     Section { title: "Puzzles", blocks: questions },
     hint_section("Small hints", puzzles, page, hints.small_hint),
     hint_section("Bigger hints", puzzles, page, hints.bigger_hint),

@@ -1,0 +1,48 @@
+const request = GradedRequest {
+  page: PageSize { width: 21, height: 20 },
+  operations: [:multiplication, :division],
+  easy: 1,
+  medium: 0,
+  hard: 2,
+  seed: 2,
+}
+
+test "the contents list the parts that the book has" {
+  expect make(request)[0].lines.join("\n").trim() == """
+    Contents
+    Page 1
+
+    How to play ....... 2
+    Easy puzzles ...... 5
+    Hard puzzles ...... 6
+    Small hints ....... 8
+    Bigger hints ..... 10
+    Steps ............ 16
+    Answers .......... 54
+    """
+}
+
+test "a long page number takes the place of dots, and is never cut" {
+  (page, line) = each(
+    (9999, "Medium puzzles . 9999"),
+    (10_000, "Medium puzzles  10000"),
+    (100_000, "Medium puzzles  100000"),
+  )
+  expect contents_line(PartStart { part: :medium, page }, 21) == line
+}
+
+test "a puzzle leads to its answer, and from one hint to the next" {
+  printed = make(request)
+  expect printed[6].lines[3..7] == ["Puzzle 3", "Hint: page 9", "Answer: page 56", ""]
+  expect printed[8].lines.last_items(2) == ["More: page 13", ""]
+
+  // The bigger hint runs from page 13 to page 15.
+  expect printed[12].lines[3] == "Puzzle 3"
+  expect printed[14].lines[3..] == ["To start you off,", "D1 is 3.", "Steps: page 31", ""]
+}
+
+test "How to play explains shortlists only if there are hard puzzles" {
+  hard = each(0, 1)
+  printed = make(GradedRequest { ..request, medium: 1, hard })
+  expect printed.any(page => page.lines.has("A shortlist is the")) == (hard > 0)
+}
