@@ -3,6 +3,8 @@ import cli
 import io
 import ./book { Refusal, Request }
 import ./difficulty { Difficulty }
+import ./graded_book
+import ./graded_puzzles { Count, GradedRequest, LevelRanOut }
 import ./pages { Misfit, Page, PageSize }
 import ./sums { Operation }
 
@@ -12,21 +14,64 @@ type Positive = Int where it >= 1
 type Operations = multiplication | division | both
 
 // Prints a book of missing-digit puzzles, with graded hints and answers.
+// Any of --easy, --medium and --hard makes a graded book, which runs from easy to hard, with
+// contents and page references. Use them in place of --difficulty and --count.
 data Options {
-  width: Positive = 40,              // characters on a line
-  height: Positive = 30,             // lines on a page
-  operations: Operations = :both,    // the kind of sum
-  difficulty: Difficulty = :medium,  // how much reasoning a puzzle takes
-  count: Positive = 6,               // how many puzzles to set
-  seed: Int?,                        // repeat the book that this number gave before
+  width: Positive = 40,            // characters on a line
+  height: Positive = 30,           // lines on a page
+  operations: Operations = :both,  // the kind of sum
+  difficulty: Difficulty?,         // how much reasoning a puzzle takes, medium by default
+  count: Positive?,                // how many puzzles to set, 6 by default
+  easy: Count?,                    // how many easy puzzles a graded book has, 0 by default
+  medium: Count?,                  // how many medium puzzles a graded book has, 0 by default
+  hard: Count?,                    // how many hard puzzles a graded book has, 0 by default
+  seed: Int?,                      // repeat the book that this number gave before
 }
 
 Options is cli.Cli { operations as "--operations", difficulty as "--difficulty" }
+
+fn Options.is_graded(self) -> Bool {
+  @easy is not none or @medium is not none or @hard is not none
+}
+
+fn Options.mistake(self) -> LogLine? {
+  if not @is_graded() { return none }
+  if @difficulty is not none or @count is not none {
+    return "--easy, --medium and --hard can't be used with --difficulty or --count"
+  }
+
+  if [@easy, @medium, @hard].all(count => (count else 0) == 0) {
+    return "a graded book needs at least one puzzle"
+  }
+
+  none
+}
 
 table chosen(operations: Operations) -> List<Operation> {
   :multiplication => [:multiplication]
   :division       => [:division]
   :both           => [:multiplication, :division]
+}
+
+fn Options.request(self, seed: Int) -> Request {
+  Request {
+    page: PageSize { width: @width, height: @height },
+    operations: chosen(@operations),
+    difficulty: @difficulty else :medium,
+    count: @count else 6,
+    seed,
+  }
+}
+
+fn Options.graded_request(self, seed: Int) -> GradedRequest {
+  GradedRequest {
+    page: PageSize { width: @width, height: @height },
+    operations: chosen(@operations),
+    easy: @easy else 0,
+    medium: @medium else 0,
+    hard: @hard else 0,
+    seed,
+  }
 }
 
 fn report_refusal(refusal: Refusal) -> u8 {
@@ -65,28 +110,38 @@ fn print_pages(printed: [Page]) {
 fn main() -> u8 {
   // Only the pages that were made are printed, and the command succeeds only if they all were.
   claim before print_pages(printed) {
-    any book.make(_) returned made { made == printed }
+    (any book.make(_) returned made { made == printed })
+      or any graded_book.make(_) returned made { made == printed }
   }
 
   claim if result == 0 {
     after book.make(_) returned _ { print_pages returned _ }
   }
 
+  claim if result == 0 {
+    after graded_book.make(_) returned _ { print_pages returned _ }
+  }
+
   options = cli.read<Options>("missing-digits") catch e { return cli.report(e) }
+  if options.mistake() is some(message) {
+    return cli.report(cli.invalid("missing-digits", message))
+  }
 
   // A fresh seed is short, so that it's easy to write down.
   seed = options.seed else Random.below(1_000_000)
-  request = Request {
-    page: PageSize { width: options.width, height: options.height },
-    operations: chosen(options.operations),
-    difficulty: options.difficulty,
-    count: options.count,
-    seed,
-  }
-
-  printed = book.make(request) catch e {
+  printed = {
+    if options.is_graded() {
+      graded_book.make(options.graded_request(seed))
+    } else {
+      book.make(options.request(seed))
+    }
+  } catch e {
     return match e {
       Refusal(refusal) => report_refusal(refusal)
+      LevelRanOut(level) => io.report(
+        1,
+        "missing-digits: found only {level.found} different {level.difficulty.name} puzzles for this page",
+      )
       Misfit(_) => io.report(2, "missing-digits: this book needs a larger page")
     }
   }

@@ -187,3 +187,61 @@ test "a hard puzzle's hints fit the smallest page that the puzzle does" with sce
     _ = proofreader.check_book(outcome.stdout, :hard, width: 16, height: 14, count: 10)
   })
 }
+
+test "the sample graded books come out exactly" with scenarios {
+  sample = each(samples.graded_books)
+  with_tool(() => {
+    outcome = run_command(sample.arguments)
+    expect outcome.exit_code == 0
+    expect outcome.stdout.cut('\u{c}').0 == "Contents\nPage 1\n\n{sample.contents}\n\n"
+    expect codec.hex(sha256.sha256(outcome.stdout)) == sample.digest
+  })
+}
+
+test "a graded book's wrong options are refused, with the reason" with scenarios {
+  (arguments, reason) = each(
+    ("--easy 2 --difficulty medium --seed 1", "can't be used with --difficulty or --count"),
+    ("--medium 2 --count 6", "can't be used with --difficulty or --count"),
+    ("--hard 0 --count 2", "can't be used with --difficulty or --count"),
+    ("--easy 0 --hard 0 --seed 1", "needs at least one puzzle"),
+    ("--medium 0", "needs at least one puzzle"),
+    ("--easy 2 --hard -1", "at least 0"),
+  )
+  with_tool(() => {
+    outcome = run_command(arguments)
+    expect outcome.exit_code == 2 and outcome.stdout == ""
+    expect outcome.stderr.contains(reason)
+  })
+}
+
+test "a small page is refused with the size that the whole graded book needs" with scenarios {
+  huge = Int.max_value()
+  arguments = each(
+    "--easy 2 --hard 2 --width 20 --height 14 --seed 1",
+    "--hard 1 --height 1",
+    "--easy {huge} --medium {huge} --hard {huge} --height 19",
+  )
+  with_tool(() => {
+    expect run_command(arguments) == CommandResult {
+      exit_code: 2,
+      stderr: "missing-digits: these puzzles need at least --width 21 --height 20\n",
+    }
+  })
+}
+
+test "a graded book can be made again from the seed that it reports" with scenarios {
+  with_tool(() => {
+    first = run_command("--easy 1 --hard 1")
+    seed = first.stderr.trim().trim_prefix("To make this book again, add --seed ")
+    expect run_command("--easy 1 --hard 1 --seed {seed}") == CommandResult { stdout: first.stdout }
+  })
+}
+
+test "the help describes graded books" with scenarios {
+  with_tool(() => {
+    help = run_command("--help").stdout
+    for phrase in ["--easy N", "--medium N", "--hard N", "makes a graded book", "page references"] {
+      expect help.contains(phrase)
+    }
+  })
+}

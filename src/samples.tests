@@ -147,3 +147,78 @@ pub const books: List<Sample> = [
     digest: "7fe59b45d0b391047c7e08f9543cd0dd459307dc0ec7301877de74a1ff7ce444",
   },
 ]
+
+// The digest is the SHA-256 of the whole book.
+pub data GradedSample { arguments: Text, contents: Text, digest: Text }
+
+pub const graded_books: List<GradedSample> = [
+  // It has all three levels.
+  GradedSample {
+    arguments: "--easy 2 --medium 2 --hard 1 --seed 7",
+    contents: """
+      How to play .......................... 2
+      Easy puzzles ......................... 3
+      Medium puzzles ....................... 4
+      Hard puzzles ......................... 5
+      Small hints .......................... 6
+      Bigger hints ......................... 7
+      Steps ................................ 9
+      Answers ............................. 25
+      """,
+    digest: "cdd2c20d3f6f8c82582d93ef84f5c6e4da0e1032792bdbd619586e5fc938ab4f",
+  },
+  // It has one level, and only divisions.
+  GradedSample {
+    arguments: "--medium 6 --operations division --seed 3",
+    contents: """
+      How to play .......................... 2
+      Medium puzzles ....................... 3
+      Small hints .......................... 9
+      Bigger hints ........................ 11
+      Steps ............................... 14
+      Answers ............................. 36
+      """,
+    digest: "2c02e6fad35db11bbf16cff717182a55508e98845a9de8d019a7c55e1b1770a7",
+  },
+  // The fourth medium puzzle has the fourth easy one's sum, and is replaced.
+  GradedSample {
+    arguments: "--easy 4 --medium 4 --seed 306",
+    contents: """
+      How to play .......................... 2
+      Easy puzzles ......................... 3
+      Medium puzzles ....................... 5
+      Small hints .......................... 8
+      Bigger hints ........................ 10
+      Steps ............................... 13
+      Answers ............................. 32
+      """,
+    digest: "05a85af59f10916c02ff9e7782aec8331b30816a7c317927709039baff139ec6",
+  },
+  // This is the smallest page for these puzzles, and the bigger hints run on.
+  GradedSample {
+    arguments: "--hard 2 --medium 0 --easy 1 --width 21 --height 20 --seed 2",
+    contents: """
+      How to play ....... 2
+      Easy puzzles ...... 5
+      Hard puzzles ...... 6
+      Small hints ....... 8
+      Bigger hints ..... 10
+      Steps ............ 16
+      Answers .......... 54
+      """,
+    digest: "73ec49118bec4391d5b416408d376197215339182f966b2eceb5100ef74aee88",
+  },
+  // Each puzzle has a page to itself.
+  GradedSample {
+    arguments: "--medium 2 --hard 0 --operations division --width 32 --height 19 --seed 1",
+    contents: """
+      How to play .................. 2
+      Medium puzzles ............... 4
+      Small hints .................. 6
+      Bigger hints ................. 7
+      Steps ........................ 9
+      Answers ..................... 20
+      """,
+    digest: "8af25b24a2f2e78b2e90c6f07988dfc705c0eab47606907d01854419862cc01c",
+  },
+]
