@@ -61,6 +61,15 @@ test "a medium puzzle on an easy puzzle's sum is replaced" {
   expect sums == model(request)
 }
 
+test "hard puzzles on medium puzzles' sums are replaced" {
+  page = PageSize { width: 24, height: 21 }
+  wanted = GradedRequest { page, operations: [:division], easy: 6, medium: 9, hard: 6, seed: 112 }
+  sums = set_puzzles(wanted).map(worked)
+  plain = book.set_puzzles(plain_book(wanted, :hard, 6)).map(worked)
+  expect plain.count(sum => sums[6..15].has(sum)) == 3
+  expect sums == model(wanted)
+}
+
 test "each level has a plain book's puzzles, in order of effort" {
   wanted = GradedRequest { ..request, easy: 15, medium: each(0, 7), hard: 3, seed: each(0..3) }
   expect set_puzzles(wanted).map(worked) == model(wanted)

@@ -3,6 +3,7 @@ import codec
 import sha256
 import server/scenarios { CommandResult, run_command }
 import ./brute_force { is_multiplication, read_numbers }
+import ./graded_proofreader { check_graded_book }
 import ./levels
 import ./proofreader
 import ./samples
@@ -243,5 +244,48 @@ test "the help describes graded books" with scenarios {
     for phrase in ["--easy N", "--medium N", "--hard N", "makes a graded book", "page references"] {
       expect help.contains(phrase)
     }
+  })
+}
+
+type Few = Int where 0 <= it <= 2
+type GradedHeight = Int where 20 <= it <= 66
+
+test "a proofreader finds no fault in a graded book" (
+  seed: u32,
+  easy: Few,
+  medium: Few,
+  hard: Few,
+  width: Width,
+  height: GradedHeight,
+) with scenarios {
+  set_time_limit(120s)
+  with_tool(() => {
+    counts = "--easy {easy} --medium {medium} --hard {hard}"
+    outcome = run_command("{counts} --seed {seed} --width {width} --height {height}")
+    if easy + medium + hard == 0 {
+      expect outcome.exit_code == 2 and outcome.stdout == ""
+    } else {
+      expect outcome.exit_code == 0
+      check_graded_book(outcome.stdout, width, height, easy, medium, hard)
+    }
+  })
+}
+
+test "a proofreader finds no fault in a long graded book" with scenarios {
+  set_time_limit(120s)
+  (width, height) = each((21, 20), (40, Int.max_value()))
+  with_tool(() => {
+    outcome =
+      run_command("--easy 12 --medium 11 --hard 10 --seed 306 --width {width} --height {height}")
+    check_graded_book(outcome.stdout, width, height, easy: 12, medium: 11, hard: 10)
+  })
+}
+
+test "a hint that fills its page leaves its reference for the next" with scenarios {
+  with_tool(() => {
+    text =
+      run_command("--hard 1 --operations multiplication --width 21 --height 16 --seed 6").stdout
+    expect text.contains("\n\nSteps: page")
+    check_graded_book(text, width: 21, height: 16, easy: 0, medium: 0, hard: 1)
   })
 }

@@ -6,9 +6,9 @@ import ./phrases { blanks, choices, unreadable }
 import ./reader { Finding, Move }
 import ./route_reader
 
-data Page { title: Text, blocks: List<List<Text>> }
+pub data Page { title: Text, blocks: List<List<Text>> }
 
-fn read_pages(text: Str, width: Int, height: Int) -> List<Page> {
+pub fn read_pages(text: Str, width: Int, height: Int) -> List<Page> {
   var pages = List<Page>()
   for page in text.split('\u{c}') {
     lines = page.lines().map(line => copy line)
@@ -129,7 +129,12 @@ pub fn check_book(
   height: Int,
   count: Int,
 ) -> List<Checked> {
-  pages = read_pages(text, width, height)
+  check_pages(read_pages(text, width, height), List.filled(count, difficulty))
+}
+
+// `difficulties` has the level that each puzzle should be.
+pub fn check_pages(pages: [Page], difficulties: [Difficulty]) -> List<Checked> {
+  count = difficulties.size
   puzzles = drawings_in(pages, "Puzzles")
   answers = drawings_in(pages, "Answers")
   expect puzzles.size == count and Set.of(answers).size == count
@@ -144,7 +149,7 @@ pub fn check_book(
     route_reader.follow(puzzle, bigger_hints[at], answers[at])
     check_small_hint(small_hints[at], moves)
     check_bigger_hint(bigger_hints[at], moves)
-    check_level(puzzle, moves, difficulty)
+    check_level(puzzle, moves, difficulties[at])
     checked.push(Checked { drawing: puzzle, moves })
   }
 
