@@ -1,9 +1,14 @@
 // Makes a book that runs from easy to hard, with its contents and page references.
-import ./book { hint_lines, instructions_section, paragraph, question_block, solution_sections }
-import ./graded_puzzles { GradedRequest, set_puzzles }
+import ./book {
+  answer_block, hint_lines, instructions_section, paragraph, question_block, solution_sections,
+  steps_title,
+}
+import ./graded_puzzles { GradedRequest, has_no_repeats, set_puzzles }
 import ./hints
-import ./page_index { PageIndex, Part, PartStart, References }
-import ./pages { Block, Page, PageSize, Section, lay_out }
+import ./page_index { PageIndex, Part, PartStart, References, is_right }
+import ./pages {
+  Block, Page, PageSize, Section, are_numbered, blocks_under, fits, lay_out, printed_under,
+}
 import ./puzzles { Puzzle }
 
 // A number that's too long makes the line too wide, and then no book is laid out.
@@ -12,7 +17,14 @@ fn contents_line(start: PartStart, width: Int) -> Text {
   "{start.part.caption} ".pad_end(width - ending.size, '.') + ending
 }
 
+fn contents(index: PageIndex, width: Int) -> Block {
+  index.parts.map(start => contents_line(start, width))
+}
+
 fn referring_block(number: Int, puzzle: Puzzle, references: References) -> Block {
+  // It's the whole puzzle, with two more lines under its heading.
+  claim result.size >= 3 and result[..1] + result[3..] == question_block(number, puzzle)
+
   var lines = question_block(number, puzzle)
   lines.insert(1, "Hint: page {references.small_hint}")
   lines.insert(2, "Answer: page {references.answer}")
@@ -41,10 +53,46 @@ fn bigger_hint_blocks(
   paragraph(lines, page)
 }
 
+// Says that each level has as many puzzles as were asked for. Each is whole in one block, with its
+// own references, and so are its answer and the copy that goes with its steps.
+spec fn has_puzzles(
+  all: [Section],
+  request: GradedRequest,
+  puzzles: [Puzzle],
+  index: PageIndex,
+) -> Bool {
+  easy = blocks_under("Easy puzzles", all)
+  medium = blocks_under("Medium puzzles", all)
+  hard = blocks_under("Hard puzzles", all)
+  answers = blocks_under("Answers", all)
+  questions = easy + medium + hard
+  easy.size == request.easy
+    and medium.size == request.medium
+    and hard.size == request.hard
+    and questions.size == puzzles.size
+    and answers.size == puzzles.size
+    and index.puzzles.size == puzzles.size
+    and every at, puzzle in puzzles {
+      questions[at] == referring_block(at + 1, puzzle, index.puzzles[at])
+        and answers[at] == answer_block(at + 1, puzzle)
+        and blocks_under(steps_title(at + 1), all).has(question_block(at + 1, puzzle))
+    }
+}
+
 fn sections(request: GradedRequest, puzzles: [Puzzle], index: PageIndex) -> List<Section> {
+  require puzzles.size == request.easy + request.medium + request.hard,
+    index.puzzles.size == puzzles.size
+  claim has_puzzles(result, request, puzzles, index)
+  claim blocks_under("Contents", result) == [contents(index, request.page.width)]
+
   page = request.page
   var questions = List<Block>(), small_hints = List<Block>(), bigger_hints = List<Block>()
   for at, puzzle in puzzles {
+    invariant questions.size == at
+    invariant every done in 0..at {
+      questions[done] == referring_block(done + 1, puzzles[done], index.puzzles[done])
+    }
+
     references = index.puzzles[at]
     questions.push(referring_block(at + 1, puzzle, references))
     small_hints += small_hint_blocks(at + 1, puzzle, references, page)
@@ -54,10 +102,7 @@ fn sections(request: GradedRequest, puzzles: [Puzzle], index: PageIndex) -> List
   // A level with no puzzles gets no pages.
   first_hard = request.easy + request.medium
   var all: List<Section> = [
-    Section {
-      title: "Contents",
-      blocks: [index.parts.map(start => contents_line(start, page.width))],
-    },
+    Section { title: "Contents", blocks: [contents(index, page.width)] },
     instructions_section(page, has_shortlists: request.hard > 0),
     Section { title: Part.easy.caption, blocks: questions[..request.easy] },
     Section { title: Part.medium.caption, blocks: questions[request.easy..first_hard] },
@@ -65,11 +110,46 @@ fn sections(request: GradedRequest, puzzles: [Puzzle], index: PageIndex) -> List
     Section { title: Part.small_hints.caption, blocks: small_hints },
     Section { title: Part.bigger_hints.caption, blocks: bigger_hints },
   ]
-  all.append(solution_sections(puzzles, page))
+  spec front = all
+  prove blocks_under("Contents", front) == front[0].blocks
+  prove blocks_under("Easy puzzles", front) == front[2].blocks
+  prove blocks_under("Medium puzzles", front) == front[3].blocks
+  prove blocks_under("Hard puzzles", front) == front[4].blocks
+  prove blocks_under("Answers", front) == []
+  prove front[2].blocks + front[3].blocks + front[4].blocks == questions
+  solutions = solution_sections(puzzles, page)
+  prove blocks_under("Easy puzzles", solutions) == []
+  prove blocks_under("Medium puzzles", solutions) == []
+  prove blocks_under("Hard puzzles", solutions) == []
+  all.append(solutions)
+  prove blocks_under("Contents", all) == front[0].blocks
+  prove blocks_under("Easy puzzles", all) == front[2].blocks
+  prove blocks_under("Medium puzzles", all) == front[3].blocks
+  prove blocks_under("Hard puzzles", all) == front[4].blocks
   all
 }
 
+proof fn pages_show_sections(printed: [Page]) {
+  claim every title: Text {
+    blocks_under(title, printed.map(page => page.shows)) == printed_under(title, printed)
+  }
+}
+
 pub fn make(request: GradedRequest) -> List<Page> {
+  claim if succeeds {
+    are_numbered(result) and every page in result { fits(page, request.page) }
+  }
+
+  // No sum appears twice, and the contents and the puzzles give the right page numbers.
+  claim if succeeds {
+    any puzzles: [Puzzle], index: PageIndex {
+      has_no_repeats(puzzles)
+        and is_right(index, result)
+        and has_puzzles(result.map(page => page.shows), request, puzzles, index)
+        and printed_under("Contents", result) == [contents(index, request.page.width)]
+    }
+  }
+
   puzzles = set_puzzles(request)
 
   // Contents takes one page and a reference takes one line, whatever their numbers are. So a draft
@@ -78,5 +158,9 @@ pub fn make(request: GradedRequest) -> List<Page> {
   index = PageIndex.of(draft, puzzles.size)
   printed = lay_out(sections(request, puzzles, index), request.page)
   if PageIndex.of(printed, puzzles.size) != index { panic("page numbers don't move anything") }
+  proof pages_show_sections(printed)
+  prove is_right(index, printed)
+  prove has_puzzles(printed.map(page => page.shows), request, puzzles, index)
+  prove printed_under("Contents", printed) == [contents(index, request.page.width)]
   printed
 }

@@ -69,6 +69,17 @@ fn effort(puzzle: Puzzle) -> (Int, Int) {
   (puzzle.steps.count(step => needs_thought(step)), puzzle.steps.size)
 }
 
+pub spec fn has_no_repeats(puzzles: [Puzzle]) -> Bool {
+  every later in 0..puzzles.size {
+    every earlier in 0..later { sum_key(puzzles[earlier]) != sum_key(puzzles[later]) }
+  }
+}
+
+proof fn order_makes_no_repeats(before: [Puzzle], after: [Puzzle]) {
+  require has_no_repeats(before), is_permutation(before, after)
+  claim has_no_repeats(after)
+}
+
 // Counts the puzzles that a book has of the operation with this turn.
 fn share(level: Request, turn: Size) -> Int {
   turns = level.operations.size
@@ -77,10 +88,32 @@ fn share(level: Request, turn: Size) -> Int {
 
 // Sets a level's puzzles on sums that aren't yet `used`, and sorts them.
 fn set_level(level: Request, edit used: Set<SumKey>) -> List<Puzzle> {
+  claim if succeeds {
+    result.size == max(level.count, 0) and has_no_repeats(result)
+  }
+
+  claim if succeeds {
+    every puzzle in result {
+      used.has(sum_key(puzzle)) and not (old used).has(sum_key(puzzle))
+    }
+  }
+
+  claim every key: SumKey {
+    if (old used).has(key) { used.has(key) }
+  }
+
   shapes = level.operations.map(operation => level.shapes(operation))
   var wanted = List.filled_by(shapes.size, turn => share(level, turn))
   var setter = Setter(level.seed, level.difficulty), puzzles = List<Puzzle>(), turn = 0
   while puzzles.size < level.count {
+    invariant has_no_repeats(puzzles)
+    invariant every key: SumKey {
+      if (old used).has(key) { used.has(key) }
+    }
+
+    invariant every puzzle in puzzles { used.has(sum_key(puzzle)) }
+    invariant every puzzle in puzzles { not (old used).has(sum_key(puzzle)) }
+
     // An operation that has its share still takes its turn, as it would with a larger count.
     puzzle = setter.next(shapes[turn])
       else fail LevelRanOut { difficulty: level.difficulty, found: puzzles.size }
@@ -94,13 +127,19 @@ fn set_level(level: Request, edit used: Set<SumKey>) -> List<Puzzle> {
     turn = (turn + 1) % shapes.size
   }
 
+  spec unsorted = puzzles
+
   // The sort is stable, so a tie goes to the puzzle that was set first.
   puzzles.sort_by(puzzle => effort(puzzle))
+  proof order_makes_no_repeats(unsorted, puzzles)
   puzzles
 }
 
 // Returns the easy puzzles, then the medium ones and then the hard ones.
 pub fn set_puzzles(request: GradedRequest) -> List<Puzzle> {
+  claim if succeeds { result.size == request.easy + request.medium + request.hard }
+  claim if succeeds { has_no_repeats(result) }
+
   needed = request.smallest_page()
   if request.page.width < needed.width or request.page.height < needed.height {
     fail Refusal.page_too_small(needed)

@@ -53,11 +53,14 @@ pub type Page { pub readonly lines: List<Text>, pub readonly shows: ProofOnly<Se
 
 pub spec fn spaced(blocks: [Block]) -> [Text] { blocks.flat_map(block => block + [""]) }
 
+fn page_label(number: Int) -> Text { "Page {number}" }
+
 fn Page.new(title: Str, blocks: [Block], number: Int) -> Page {
   claim result.shows.title == title and result.shows.blocks == blocks
+  claim result.lines[1] == page_label(number)
   claim result.lines.size == 3 + spaced_height(blocks)
 
-  var lines: List<Text> = [title, "Page {number}", ""]
+  var lines: List<Text> = [title, page_label(number), ""]
   for block in blocks {
     lines.extend(block)
     lines.push("")
@@ -68,6 +71,10 @@ fn Page.new(title: Str, blocks: [Block], number: Int) -> Page {
 
 pub spec fn fits(page: Page, size: PageSize) -> Bool {
   page.lines.size <= size.height and every line in page.lines { line.char_count() <= size.width }
+}
+
+pub spec fn are_numbered(pages: [Page]) -> Bool {
+  every at, page in pages { page.lines[1] == page_label(at + 1) }
 }
 
 // The blocks of all the sections that have this title, in order.
@@ -85,6 +92,8 @@ pub fn lay_out(sections: [Section], size: PageSize) -> List<Page> {
   claim if succeeds {
     every page in result { fits(page, size) }
   }
+
+  claim if succeeds { are_numbered(result) }
 
   // No block is lost, repeated, split or out of turn, and each is under its section's title.
   claim if succeeds {
@@ -105,7 +114,9 @@ pub fn lay_out(sections: [Section], size: PageSize) -> List<Page> {
 
 fn add_section(edit pages: List<Page>, section: Section, size: PageSize) {
   proved require every page in pages { fits(page, size) }
+  proved require are_numbered(pages)
   claim every page in pages { fits(page, size) }
+  claim are_numbered(pages)
   claim if succeeds { continues(pages, old pages, section.title, section.blocks) }
 
   dealt = paginate(section.blocks, size.height - margin_lines)
