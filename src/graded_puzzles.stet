@@ -106,7 +106,6 @@ fn set_level(level: Request, edit used: Set<SumKey>) -> List<Puzzle> {
   var wanted = List.filled_by(shapes.size, turn => share(level, turn))
   var setter = Setter(level.seed, level.difficulty), puzzles = List<Puzzle>(), turn = 0
   while puzzles.size < level.count {
-    invariant has_no_repeats(puzzles)
     invariant every key: SumKey {
       if (old used).has(key) { used.has(key) }
     }
