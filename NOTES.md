@@ -3,6 +3,7 @@
 ## Open questions
 - When a replacement ties with another puzzle of its level, which "was set first"? For now the replacement counts as set when a larger count would give it, and doesn't take the turn of the puzzle that it replaces.
 - What should Contents do when a page number leaves no room for dots? At 21 characters, that's when the medium puzzles begin on page 10,000 or later. For now the line has no dots. From page 100,000 it would be wider than the page, so rule 5 wins, and the book is refused with exit 2.
+- Should a graded book have a greatest width? For now it has none. Its contents are as wide as the page, so a width of many billions runs out of memory, with exit 102 and no book.
 
 ## Rules that must always hold
 1. Every puzzle has exactly one solution, and that's the printed answer.

@@ -32,11 +32,12 @@ Its small hint says where to start, and its bigger hint gives a route and one di
 | `--operations` | `multiplication`, `division` or `both` | `both` |
 | `--difficulty` | `easy`, `medium` or `hard` | `medium` |
 | `--count` | how many puzzles | 6 |
+| `--easy`, `--medium`, `--hard` | how many puzzles of that level a graded book has | 0 |
 | `--seed` | the same seed and options give the same book | a new one, shown on standard error |
 
 The book is UTF-8 text with a form feed between pages. Print it in a monospaced font that has □ and the line-drawing characters. The default page is meant for 18-point type on A4 or Letter. A page may use all of its lines, so if your software adds blank pages, lower `--height` by one.
 
-A small page gets only the sizes of sum that fit it whatever their digits are, and every choice fits 21 characters by 18 lines. If no size fits, the command says what page it needs.
+A small page gets only the sizes of sum that fit it whatever their digits are, and every choice fits 21 characters by 18 lines, or 20 lines in a graded book. If no size fits, the command says what page it needs.
 
 | Difficulty | Multiplication | Divisor | The reader needs |
 |-|-|-|-|
@@ -46,12 +47,41 @@ A small page gets only the sizes of sum that fit it whatever their digits are, a
 
 The exit code is 1 if there aren't enough different puzzles, 2 for a wrong option or a page that's too small, and 3 if output was lost. A closed pipe, as with `| head`, ends the command with 141.
 
+## Graded books
+
+Any of `--easy`, `--medium` and `--hard` makes a book that runs from easy to hard. They have to ask for at least one puzzle between them, and can't be used with `--difficulty` or `--count`.
+
+    ./missing-digits --easy 2 --medium 2 --hard 1 --seed 7
+
+That book begins with these contents. A level with no puzzles would have no part.
+
+    How to play .......................... 2
+    Easy puzzles ......................... 3
+    Medium puzzles ....................... 4
+    Hard puzzles ......................... 5
+    Small hints .......................... 6
+    Bigger hints ......................... 7
+    Steps ................................ 9
+    Answers ............................. 25
+
+Each puzzle gives the pages of its small hint and its answer. The small hint ends with the page of the bigger hint, which ends with that of the steps.
+
+    Puzzle 3
+    Hint: page 6
+    Answer: page 26
+
+A level has the puzzles that `--difficulty` and `--count` give with the same seed, operations and width, on a page two lines shorter. One whose sum is in an easier level is replaced by the next unused one of the same operation. Within a level, those with fewer steps headed Last digits, Carries or Size limits come first, and on a tie those with fewer steps in all, so the operations needn't alternate. The puzzles are numbered through the whole book.
+
+A graded book needs 21 characters, and two lines more than a book of its most demanding level. If a level runs out of puzzles, the message names it.
+
 ## What's proved
 
 - A puzzle's answer is the one way to fill its boxes that gives a correctly worked sum, and no number begins with a hidden zero. Every puzzle is checked as it's set, by following its deductions until no box is open, and it's proved that one that passes keeps both rules. src/working.stet says what correctly worked means, and the solver's equations are proved to allow those sums and no others.
 - No deduction ever rules out a digit of a solution. A puzzle's steps begin from the puzzle alone, each takes up where the one before left off, and the last leaves no box open. That each step follows from its reasons without a guess, and that all of them are printed, is only tested.
 - A sum has a row for each part of its working, and each row is given its proper column. Drawing those rows as text, with boxes in the puzzle and digits in the answer, is only tested.
 - A book has as many puzzles as were asked for, and their answers in the same order. The drawing of each puzzle is whole on one page, and so are its answer and the copy that goes with its steps.
+- A graded book has no sum twice, and each level's part has as many puzzles as were asked for. Which puzzles those are, their level and their order are only tested.
+- A graded book's page numbers are checked against its finished pages every time, and no book is printed if they differ. For a book that passes, it's proved that the pages are numbered in order, that the page found for a part is the first with its title, and that the page found for a hint, steps or an answer has that title and that puzzle's heading. Writing those numbers on the right lines, and listing every part in Contents, is only tested.
 - Dealing drawings and paragraphs out to pages loses, repeats, splits and reorders none, and no page is too tall. A paragraph that's taller than a page is cut up first, which is only tested.
 - Once a book is made, the command exits with 0 only if it has written all of those pages, line for line, with a form feed between them.
 
@@ -65,5 +95,6 @@ A separate proofreader reads generated books from their text, and checks:
 - **The steps.** It follows them on its own copy of the puzzle. Every reason has to be true, and every conclusion has to follow from the step's reasons, the puzzle, the filled boxes and the shortlists that the step repeats. No list may name an item twice. A sentence that it can't read fails the test, so a new wording has to be taught to it.
 - **The hints.** The small hint points to its own puzzle's first step that takes thought, and says if that gives only a shortlist. The bigger hint lists the boxes that such steps shortlist or find, in order, and gives the digit of the first one found. The proofreader also solves each puzzle from that route, without the steps, and with only arithmetic and bringing down besides.
 - **The difficulty.** Each puzzle's size, techniques and shortlists match the table above, and a long book reaches each limit in it. A calculator alone can't fill its boxes.
+- **A graded book.** It turns to every page that the contents, the puzzles and the hints name. It checks the order of the parts and the puzzles, and makes all the checks above, with each puzzle at its part's level.
 
-Other tests check the options and their defaults, the exit codes and the operations. They also check that the level below can't solve a puzzle, even with a calculator, and that the setter stops only when no further digit can be hidden, and repeats no sum.
+Other tests check the options and their defaults, the exit codes and the operations. They also check that the level below can't solve a puzzle, even with a calculator, and that the setter stops only when no further digit can be hidden, and repeats no sum. A graded book's choice of puzzles is compared with a plain model of its rules.
