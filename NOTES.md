@@ -1,9 +1,7 @@
 # Notes
 
 ## Open questions
-- When a replacement ties with another puzzle of its level, which "was set first"? For now the replacement counts as set when a larger count would give it, and doesn't take the turn of the puzzle that it replaces.
-- What should Contents do when a page number leaves no room for dots? At 21 characters, that's when the medium puzzles begin on page 10,000 or later. For now the line has no dots. From page 100,000 it would be wider than the page, so rule 5 wins, and the book is refused with exit 2.
-- Should a graded book have a greatest width? For now it has none. Its contents are as wide as the page, so a width of many billions runs out of memory, with exit 102 and no book.
+None.
 
 ## Rules that must always hold
 1. Every puzzle has exactly one solution, and that's the printed answer.
@@ -13,8 +11,10 @@
 5. No line is wider than the page, and no puzzle wraps or splits across pages.
 6. The editor gets the operations and the difficulty that she chose. In a graded book, each puzzle is of the level that its part names.
 7. A reader who follows the bigger hint's route needs nothing else but arithmetic and bringing down to fill every box.
-8. Every page number that a graded book gives is right: the part, or that puzzle's own hint, steps or answer, begins on that page.
+8. Every page number that a graded book gives is right: the part, or that puzzle's own hint, steps or answer, begins on the page that's headed with that number.
 9. No sum appears twice in a book.
+10. The first page has the number that the editor asked for, and each later page has one more than the page before.
+11. Where the numbering begins changes nothing but page numbers, and the dots that lead to them in Contents. Without `--first-page`, it begins at 1.
 
 ## Other rules
 - A multiplier or a quotient uses the digits 2 to 9, each at most once. The reader isn't told so, and no deduction relies on it.
@@ -35,6 +35,9 @@
 - A puzzle whose sum is in an easier level is replaced by the next one of its operation that a larger count would give, and whose sum isn't in the book yet. If that count would be refused, the level has run out.
 - Two sums are the same if they have the same operation and the same rows, so 234 × 567 isn't a repeat of 567 × 234.
 - Within a level, the puzzle with fewer steps headed Last digits, Carries or Size limits comes first. A tie goes to the one with fewer steps in all, and then to the one that was set first.
+- A replacement counts as set when a larger count would give it. It doesn't take the turn of the puzzle that it replaces.
 - Contents has a line for each later part, with one for all the steps. A line is the name, a space, dots, a space and the part's first page, and is exactly as wide as the page.
+- A Contents line that has no room for dots is printed without them. At 21 characters, that's when the medium puzzles begin on the page numbered 10000 or later. From 100000 the line would be wider than the page, so the book is refused with exit 2.
+- A graded book has no greatest width. Its contents are as wide as the page, so a width of many billions runs out of memory, with exit 102 and no book.
 - A hint's "More" or "Steps" line is part of the hint when pages are filled, so a hint that runs on may leave just that line for its last page.
 - A graded book needs 21 characters, and two lines more than a book of its most demanding level. A level with no puzzles makes no demand. A page that's too small is refused before any level can run out.
