@@ -17,6 +17,7 @@ pub data Request {
   difficulty: Difficulty,
   count: Int,
   seed: Int,
+  first_page: Int = 1,
 } where operations.size > 0
 
 pub type Refusal = page_too_small(needed: PageSize) | ran_out(found: Int)
@@ -232,6 +233,8 @@ pub fn make(request: Request) -> List<Page> {
     every page in result { pages.fits(page, request.page) }
   }
 
+  claim if succeeds { pages.are_numbered(result, request.first_page) }
+
   // It has as many puzzles as were asked for. Each is whole on one page, and so are its answer and
   // the copy that goes with its steps.
   claim if succeeds {
@@ -247,5 +250,6 @@ pub fn make(request: Request) -> List<Page> {
     }
   }
 
-  pages.lay_out(sections(set_puzzles(request), request.difficulty, request.page), request.page)
+  all = sections(set_puzzles(request), request.difficulty, request.page)
+  pages.lay_out(all, request.page, request.first_page)
 }

@@ -132,27 +132,32 @@ proof fn pages_show_sections(printed: [Page]) {
 
 pub fn make(request: GradedRequest) -> List<Page> {
   claim if succeeds {
-    are_numbered(result) and every page in result { fits(page, request.page) }
+    are_numbered(result, request.first_page) and every page in result { fits(page, request.page) }
   }
 
   // No sum appears twice, and the contents and the puzzles give the right page numbers.
   claim if succeeds {
     any puzzles: [Puzzle], index: PageIndex {
       has_no_repeats(puzzles)
-        and is_right(index, result)
+        and is_right(index, result, request.first_page)
         and has_puzzles(result.map(page => page.shows), request, puzzles, index)
         and printed_under("Contents", result) == [contents(index, request.page.width)]
     }
   }
 
   puzzles = set_puzzles(request)
+  first_page = request.first_page
 
   // Contents takes one page and a reference takes one line, whatever their numbers are. So a draft
   // without the numbers has everything on the same page as the book does.
-  draft = lay_out(sections(request, puzzles, PageIndex.blank(puzzles.size)), request.page)
-  index = PageIndex.of(draft, puzzles.size)
-  printed = lay_out(sections(request, puzzles, index), request.page)
-  if PageIndex.of(printed, puzzles.size) != index { panic("page numbers don't move anything") }
+  draft =
+    lay_out(sections(request, puzzles, PageIndex.blank(puzzles.size)), request.page, first_page)
+  index = PageIndex.of(draft, first_page, puzzles.size)
+  printed = lay_out(sections(request, puzzles, index), request.page, first_page)
+  if PageIndex.of(printed, first_page, puzzles.size) != index {
+    panic("page numbers don't move anything")
+  }
+
   proof pages_show_sections(printed)
   printed
 }

@@ -31,6 +31,25 @@ test "a long page number takes the place of dots, and is never cut" {
   expect contents_line(PartStart { part: :medium, page }, 21) == line
 }
 
+test "the contents give the pages' own numbers, wherever they begin" {
+  printed = make(GradedRequest { ..request, medium: 1, hard: 0, first_page: 9999 })
+  expect printed[0].lines[..6] == [
+    "Contents",
+    "Page 9999",
+    "",
+    "How to play ... 10000",
+    "Easy puzzles .. 10002",
+    "Medium puzzles  10003",
+  ]
+  expect printed[4].lines[..2] == ["Medium puzzles", "Page 10003"]
+}
+
+test "a book is refused if a line of its contents would be too wide" {
+  wanted = GradedRequest { ..request, medium: 1, hard: 0, first_page: 99_995 }
+  expect make(wanted)[0].lines.has("Medium puzzles  99999")
+  expect make(GradedRequest { ..wanted, first_page: 99_996 }) fails :too_wide
+}
+
 test "a puzzle leads to its answer, and from one hint to the next" {
   printed = make(request)
   expect printed[6].lines[3..7] == ["Puzzle 3", "Hint: page 9", "Answer: page 56", ""]

@@ -17,6 +17,7 @@ pub data GradedRequest {
   medium: Count,
   hard: Count,
   seed: Int,
+  first_page: Int = 1,
 } where operations.size > 0
 
 pub data LevelRanOut { difficulty: Difficulty, found: Int }

@@ -73,8 +73,8 @@ pub spec fn fits(page: Page, size: PageSize) -> Bool {
   page.lines.size <= size.height and every line in page.lines { line.char_count() <= size.width }
 }
 
-pub spec fn are_numbered(pages: [Page]) -> Bool {
-  every at, page in pages { page.lines[1] == page_label(at + 1) }
+pub spec fn are_numbered(pages: [Page], first_page: Int) -> Bool {
+  every at, page in pages { page.lines[1] == "Page {first_page + at}" }
 }
 
 // The blocks of all the sections that have this title, in order.
@@ -88,12 +88,12 @@ pub spec fn printed_under(title: Str, pages: [Page]) -> [Block] {
 }
 
 // Fails rather than wrap a line or split a block.
-pub fn lay_out(sections: [Section], size: PageSize) -> List<Page> {
+pub fn lay_out(sections: [Section], size: PageSize, first_page: Int) -> List<Page> {
   claim if succeeds {
     every page in result { fits(page, size) }
   }
 
-  claim if succeeds { are_numbered(result) }
+  claim if succeeds { are_numbered(result, first_page) }
 
   // No block is lost, repeated, split or out of turn, and each is under its section's title.
   claim if succeeds {
@@ -107,23 +107,23 @@ pub fn lay_out(sections: [Section], size: PageSize) -> List<Page> {
   }
 
   var pages = List<Page>()
-  for section in sections { add_section(edit pages, section, size) }
+  for section in sections { add_section(edit pages, section, size, first_page) }
 
   pages
 }
 
-fn add_section(edit pages: List<Page>, section: Section, size: PageSize) {
+fn add_section(edit pages: List<Page>, section: Section, size: PageSize, first_page: Int) {
   proved require every page in pages { fits(page, size) }
-  proved require are_numbered(pages)
+  proved require are_numbered(pages, first_page)
   claim every page in pages { fits(page, size) }
-  claim are_numbered(pages)
+  claim are_numbered(pages, first_page)
   claim if succeeds { continues(pages, old pages, section.title, section.blocks) }
 
   dealt = paginate(section.blocks, size.height - margin_lines)
   for at, blocks in dealt {
     invariant continues(pages, old pages, section.title, dealt[..at].flat_map(page => page))
 
-    page = Page(section.title, blocks, pages.size + 1)
+    page = Page(section.title, blocks, first_page + pages.size)
     if page.lines.any(line => line.char_count() > size.width) { fail Misfit.too_wide }
     pages.push(page)
   }
