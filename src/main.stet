@@ -11,6 +11,7 @@ import ./sums { Operation }
 const form_feed = "\u{c}"
 
 type Positive = Int where it >= 1
+type FirstPage = Int where 1 <= it <= 9999
 type Operations = multiplication | division | both
 
 // Prints a book of missing-digit puzzles, with graded hints and answers.
@@ -19,6 +20,7 @@ type Operations = multiplication | division | both
 data Options {
   width: Positive = 40,            // characters on a line
   height: Positive = 30,           // lines on a page
+  first_page: FirstPage = 1,       // the number that heads the first page
   operations: Operations = :both,  // the kind of sum
   difficulty: Difficulty?,         // how much reasoning a puzzle takes, medium by default
   count: Positive?,                // how many puzzles to set, 6 by default
@@ -60,6 +62,7 @@ fn Options.request(self, seed: Int) -> Request {
     difficulty: @difficulty else :medium,
     count: @count else 6,
     seed,
+    first_page: @first_page,
   }
 }
 
@@ -71,6 +74,7 @@ fn Options.graded_request(self, seed: Int) -> GradedRequest {
     medium: @medium else 0,
     hard: @hard else 0,
     seed,
+    first_page: @first_page,
   }
 }
 

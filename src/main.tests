@@ -289,3 +289,40 @@ test "a hint that fills its page leaves its reference for the next" with scenari
     check_graded_book(text, width: 21, height: 16, easy: 0, medium: 0, hard: 1)
   })
 }
+
+test "the sample books with a first page come out exactly" with scenarios {
+  sample = each(samples.numbered_books)
+  with_tool(() => {
+    outcome = run_command(sample.arguments)
+    expect outcome.exit_code == 0
+    expect outcome.stdout.starts_with("How to play\nPage {sample.first_page}\n")
+    expect outcome.stdout.contains("Answers\nPage {sample.last_page}\n")
+    expect codec.hex(sha256.sha256(outcome.stdout)) == sample.digest
+  })
+}
+
+test "a first page that isn't a whole number from 1 to 9999 is refused" with scenarios {
+  book_options = each("--seed 1", "--seed 1 --easy 1")
+  number = each("0", "10000", "iv", "-1", "1.5", "1,000", "99999999999999999999", "")
+  with_tool(() => {
+    outcome = run_command("{book_options} --first-page {number}")
+    expect outcome.exit_code == 2 and outcome.stdout == ""
+    expect outcome.stderr.lines()[0].contains("--first-page")
+  })
+}
+
+test "a first page of 1 changes nothing" with scenarios {
+  arguments = each("--count 2 --seed 1", "--easy 1 --hard 1 --seed 1")
+  with_tool(() => {
+    expect run_command("{arguments} --first-page 1") == run_command(arguments)
+  })
+}
+
+test "the help describes the first page" with scenarios {
+  with_tool(() => {
+    help = run_command("--help").stdout
+    for phrase in ["--first-page N", "the number that heads the first page", "9999"] {
+      expect help.contains(phrase)
+    }
+  })
+}

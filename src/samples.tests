@@ -222,3 +222,37 @@ pub const graded_books: List<GradedSample> = [
     digest: "8af25b24a2f2e78b2e90c6f07988dfc705c0eab47606907d01854419862cc01c",
   },
 ]
+
+// The digest is the SHA-256 of the whole book.
+pub data NumberedSample { arguments: Text, first_page: Int, last_page: Int, digest: Text }
+
+pub const numbered_books: List<NumberedSample> = [
+  // It follows a title page and a foreword.
+  NumberedSample {
+    arguments: "--difficulty easy --count 2 --seed 5 --first-page 7",
+    first_page: 7,
+    last_page: 15,
+    digest: "7e52cb9c52474dfd60e371ddf811991b8f159ca9ca696ec36ce9711725a9b783",
+  },
+  // It asks for the default.
+  NumberedSample {
+    arguments: "--count 1 --operations division --seed 3 --first-page 1",
+    first_page: 1,
+    last_page: 9,
+    digest: "80665bb052d88d95d6562fb47a29bfbf645420aa0cefa7a71a463edf5358fa01",
+  },
+  // Its numbers grow from two digits to three.
+  NumberedSample {
+    arguments: "--difficulty hard --count 1 --width 32 --seed 2 --first-page 98",
+    first_page: 98,
+    last_page: 108,
+    digest: "9b8c6b01a3e54ab0de5805adfca6274909071402c76ab56130f4cc351fdc6cb4",
+  },
+  // It runs past 9999, on a small page.
+  NumberedSample {
+    arguments: "--difficulty easy --operations multiplication --count 1 --width 21 --height 18 --seed 5 --first-page 9999",
+    first_page: 9999,
+    last_page: 10008,
+    digest: "1ca2fe1e002236bc7608ed7c24ac6beb86471f0c1e2fbbef71cff29620211067",
+  },
+]
