@@ -32,7 +32,7 @@ fn check_contents(pages: [Page], width: Int) {
     name = if pages[at].title == "Steps for 1" { "Steps" } else { pages[at].title }
     if pages[at].title == pages[at - 1].title or name.starts_with("Steps for") { continue }
 
-    number = "{at + 1}"
+    number = "{pages[at].number}"
     expected.push("{name} {".".repeat(width - name.size - number.size - 2)} {number}")
   }
 
@@ -42,7 +42,7 @@ fn check_contents(pages: [Page], width: Int) {
 // Turns to the page that a line names, and looks there for this puzzle's heading under this title.
 fn check_reference(pages: [Page], line: Str, label: Str, title: Str, puzzle: Int) {
   digits = line.strip_prefix("{label}: page ") else unreadable(line)
-  page = pages[(digits.to_int() else unreadable(line)) - 1]
+  page = pages.first_where(each => "{each.number}" == digits) else unreadable(line)
   expect page.title == title and page.blocks.any(block => block[0] == "Puzzle {puzzle}")
 }
 
@@ -105,11 +105,19 @@ fn check_order(puzzles: [Checked], difficulties: [Difficulty]) {
   expect ranks.is_sorted()
 }
 
-pub fn check_graded_book(text: Str, width: Int, height: Int, easy: Size, medium: Size, hard: Size) {
+pub fn check_graded_book(
+  text: Str,
+  width: Int,
+  height: Int,
+  easy: Size,
+  medium: Size,
+  hard: Size,
+  first_page: Int = 1,
+) {
   difficulties = List.filled(easy, Difficulty.easy)
     + List.filled(medium, Difficulty.medium)
     + List.filled(hard, Difficulty.hard)
-  var pages = read_pages(text, width, height)
+  var pages = read_pages(text, width, height, first_page)
   check_parts(pages, difficulties)
   check_contents(pages, width)
   strike_puzzle_references(edit pages, difficulties)

@@ -82,14 +82,14 @@ test "a proofreader finds no fault in a book" (
   difficulty: Difficulty,
   width: Width,
   height: Height,
+  first_page: FirstPage,
 ) with scenarios {
   set_time_limit(120s)
   with_tool(() => {
-    outcome = run_command(
-      "--seed {seed} --count 2 --difficulty {difficulty.name} --width {width} --height {height}"
-    )
+    page = "--width {width} --height {height} --first-page {first_page}"
+    outcome = run_command("--seed {seed} --count 2 --difficulty {difficulty.name} {page}")
     expect outcome.exit_code == 0
-    _ = proofreader.check_book(outcome.stdout, difficulty, width, height, count: 2)
+    _ = proofreader.check_book(outcome.stdout, difficulty, width, height, count: 2, first_page)
   })
 }
 
@@ -257,16 +257,18 @@ test "a proofreader finds no fault in a graded book" (
   hard: Few,
   width: Width,
   height: GradedHeight,
+  first_page: FirstPage,
 ) with scenarios {
   set_time_limit(120s)
   with_tool(() => {
     counts = "--easy {easy} --medium {medium} --hard {hard}"
-    outcome = run_command("{counts} --seed {seed} --width {width} --height {height}")
+    page = "--width {width} --height {height} --first-page {first_page}"
+    outcome = run_command("{counts} --seed {seed} {page}")
     if easy + medium + hard == 0 {
       expect outcome.exit_code == 2 and outcome.stdout == ""
     } else {
       expect outcome.exit_code == 0
-      check_graded_book(outcome.stdout, width, height, easy, medium, hard)
+      check_graded_book(outcome.stdout, width, height, easy, medium, hard, first_page)
     }
   })
 }
@@ -315,6 +317,33 @@ test "a first page of 1 changes nothing" with scenarios {
   arguments = each("--count 2 --seed 1", "--easy 1 --hard 1 --seed 1")
   with_tool(() => {
     expect run_command("{arguments} --first-page 1") == run_command(arguments)
+  })
+}
+
+// Retypes a line of a book that began at page 1, as the editor would by hand.
+fn renumbered(line: Str, first_page: Int) -> Text {
+  (words, some(digits)) = line.cut_last(' ') else return line
+  number = digits.to_int() else return line
+  moved = "{number - 1 + first_page}"
+  if words == "Page" or words.ends_with(": page") { return "{words} {moved}" }
+  if not words.ends_with("...") { return line }
+  "{words[..words.size + digits.size - moved.size]} {moved}"
+}
+
+test "a first page changes nothing but the page numbers" with scenarios {
+  set_time_limit(120s)
+  arguments = each(
+    "--count 2 --operations multiplication --width 16 --height 13 --seed 1",
+    "--easy 1 --medium 1 --hard 1 --width 21 --height 20 --seed 1",
+  )
+  with_tool(() => {
+    usual = run_command(arguments)
+    expect usual.exit_code == 0
+    for first_page in [2, 98, 9999] {
+      lines = usual.stdout.split('\n').map(line => renumbered(line, first_page))
+      expect run_command("{arguments} --first-page {first_page}")
+        == CommandResult { stdout: lines.join("\n") }
+    }
   })
 }
 

@@ -6,17 +6,22 @@ import ./phrases { blanks, choices, unreadable }
 import ./reader { Finding, Move }
 import ./route_reader
 
-pub data Page { title: Text, blocks: List<List<Text>> }
+pub data Page { title: Text, number: Int, blocks: List<List<Text>> }
 
-pub fn read_pages(text: Str, width: Int, height: Int) -> List<Page> {
+pub fn read_pages(text: Str, width: Int, height: Int, first_page: Int) -> List<Page> {
   var pages = List<Page>()
   for page in text.split('\u{c}') {
     lines = page.lines().map(line => copy line)
     expect lines.size <= height
     expect lines.all(line => line.char_count() <= width)
-    expect lines[1] == "Page {pages.size + 1}"
+    number = first_page + pages.size
+    expect lines[1] == "Page {number}"
     blocks = lines[2..].split_where(line => line.is_empty()).map(block => copy block)
-    pages.push(Page { title: lines[0], blocks: blocks.filter(block => not block.is_empty()) })
+    pages.push(Page {
+      title: lines[0],
+      number,
+      blocks: blocks.filter(block => not block.is_empty()),
+    })
   }
 
   pages
@@ -128,8 +133,9 @@ pub fn check_book(
   width: Int,
   height: Int,
   count: Int,
+  first_page: Int = 1,
 ) -> List<Checked> {
-  check_pages(read_pages(text, width, height), List.filled(count, difficulty))
+  check_pages(read_pages(text, width, height, first_page), List.filled(count, difficulty))
 }
 
 // `difficulties` has the level that each puzzle should be.
