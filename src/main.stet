@@ -5,7 +5,7 @@ import ./book { Refusal, Request }
 import ./difficulty { Difficulty }
 import ./graded_book
 import ./graded_puzzles { Count, GradedRequest, LevelRanOut }
-import ./pages { Misfit, Page, PageSize }
+import ./pages { Misfit, Page, PageSize, are_numbered }
 import ./sums { Operation }
 
 const form_feed = "\u{c}"
@@ -124,6 +124,11 @@ fn main() -> u8 {
 
   claim if result == 0 {
     after graded_book.make(_) returned _ { print_pages returned _ }
+  }
+
+  // The pages are numbered in order, from the number on the command line.
+  claim before print_pages(printed) {
+    any cli.read<Options> returned options { are_numbered(printed, options.first_page) }
   }
 
   options = cli.read<Options>("missing-digits") catch e { return cli.report(e) }
