@@ -29,6 +29,7 @@ Its small hint says where to start, and its bigger hint gives a route and one di
 |-|-|-|
 | `--width` | characters on a line | 40 |
 | `--height` | lines on a page | 30 |
+| `--first-page` | the number that heads the first page, from 1 to 9999 | 1 |
 | `--operations` | `multiplication`, `division` or `both` | `both` |
 | `--difficulty` | `easy`, `medium` or `hard` | `medium` |
 | `--count` | how many puzzles | 6 |
@@ -36,6 +37,8 @@ Its small hint says where to start, and its bigger hint gives a route and one di
 | `--seed` | the same seed and options give the same book | a new one, shown on standard error |
 
 The book is UTF-8 text with a form feed between pages. Print it in a monospaced font that has □ and the line-drawing characters. The default page is meant for 18-point type on A4 or Letter. A page may use all of its lines, so if your software adds blank pages, lower `--height` by one.
+
+If the book follows a foreword, or is a chapter of a longer one, `--first-page 7` heads its first page "Page 7", the next "Page 8", and so on, past 9999 if need be. No pages are added in front, and the puzzles are still numbered from 1. A graded book's contents and references use the new numbers.
 
 A small page gets only the sizes of sum that fit it whatever their digits are, and every choice fits 21 characters by 18 lines, or 20 lines in a graded book. If no size fits, the command says what page it needs.
 
@@ -81,7 +84,8 @@ A graded book needs 21 characters, and two lines more than a book of its most de
 - A sum has a row for each part of its working, and each row is given its proper column. Drawing those rows as text, with boxes in the puzzle and digits in the answer, is only tested.
 - A book has as many puzzles as were asked for, and their answers in the same order. The drawing of each puzzle is whole on one page, and so are its answer and the copy that goes with its steps.
 - A graded book has no sum twice, and each level's part has as many puzzles as were asked for. Which puzzles those are, their level and their order are only tested.
-- A graded book's page numbers are checked against its finished pages every time, and no book is printed if they differ. For a book that passes, it's proved that the pages are numbered in order, that the page found for a part is the first with its title, and that the page found for a hint, steps or an answer has that title and that puzzle's heading. Writing those numbers on the right lines, and listing every part in Contents, is only tested.
+- Every book's first page has the number that `--first-page` gives, and each later page has one more than the page before.
+- The page numbers that a graded book gives are checked against its finished pages every time, and no book is printed if they differ. For a book that passes, it's proved that the page found for a part is the first with its title, and that the page found for a hint, steps or an answer has that title and that puzzle's heading. Writing those numbers on the right lines, and listing every part in Contents, is only tested.
 - Dealing drawings and paragraphs out to pages loses, repeats, splits and reorders none, and no page is too tall. A paragraph that's taller than a page is cut up first, which is only tested.
 - Once a book is made, the command exits with 0 only if it has written all of those pages, line for line, with a form feed between them.
 
@@ -97,4 +101,4 @@ A separate proofreader reads generated books from their text, and checks:
 - **The difficulty.** Each puzzle's size, techniques and shortlists match the table above, and a long book reaches each limit in it. A calculator alone can't fill its boxes.
 - **A graded book.** It turns to every page that the contents, the puzzles and the hints name. It checks the order of the parts and the puzzles, and makes all the checks above, with each puzzle at its part's level.
 
-Other tests check the options and their defaults, the exit codes and the operations. They also check that the level below can't solve a puzzle, even with a calculator, and that the setter stops only when no further digit can be hidden, and repeats no sum. A graded book's choice of puzzles is compared with a plain model of its rules.
+Other tests check the options and their defaults, the exit codes and the operations, and that `--first-page` changes nothing but the page numbers. They also check that the level below can't solve a puzzle, even with a calculator, and that the setter stops only when no further digit can be hidden, and repeats no sum. A graded book's choice of puzzles is compared with a plain model of its rules.
