@@ -79,17 +79,27 @@ A graded book needs 21 characters, and two lines more than a book of its most de
 
 ## What's proved
 
-- A puzzle's answer is the one way to fill its boxes that gives a correctly worked sum, and no number begins with a hidden zero. Every puzzle is checked as it's set, by following its deductions until no box is open, and it's proved that one that passes keeps both rules. src/working.stet says what correctly worked means, and the solver's equations are proved to allow those sums and no others.
-- No deduction ever rules out a digit of a solution. A puzzle's steps begin from the puzzle alone, each takes up where the one before left off, and the last leaves no box open. That each step follows from its reasons without a guess, and that all of them are printed, is only tested.
-- A sum has a row for each part of its working, and each row is given its proper column. Drawing those rows as text, with boxes in the puzzle and digits in the answer, is only tested.
-- A book has as many puzzles as were asked for, and their answers in the same order. The drawing of each puzzle is whole on one page, and so are its answer and the copy that goes with its steps.
-- A graded book has no sum twice, and each level's part has as many puzzles as were asked for. Which puzzles those are, their level and their order are only tested.
-- Every book's first page has the number that `--first-page` gives, and each later page has one more than the page before.
-- The page numbers that a graded book gives are checked against its finished pages every time, and no book is printed if they differ. For a book that passes, it's proved that the page found for a part is the first with its title, and that the page found for a hint, steps or an answer has that title and that puzzle's heading. Writing those numbers on the right lines, and listing every part in Contents, is only tested.
-- Dealing drawings and paragraphs out to pages loses, repeats, splits and reorders none, and no page is too tall. A paragraph that's taller than a page is cut up first, which is only tested.
-- Once a book is made, the command exits with 0 only if it has written all of those pages, line for line, with a form feed between them.
+**Puzzles**
 
-Each line's width is checked at run time, and no book is printed if one is too wide. The proofs are about the books that get made. That a reasonable request gets one, and that the page size and the count are those on the command line, is only tested.
+- A puzzle's answer is the only way to fill its boxes that gives a correctly worked sum, and no number begins with a hidden zero. Every puzzle is checked as it's set, and it's proved that one that passes keeps both rules. src/working.stet says what correctly worked means.
+- No step rules out a digit of the answer. The steps begin from the puzzle alone, each takes up where the one before left off, and the last leaves no box open. That they never need a guess is only tested.
+- A sum has a row for each part of its working, and each row is given its proper column.
+
+**Books**
+
+- A book has as many puzzles as were asked for, and so does each level's part of a graded book. The answers are in the same order as the puzzles. The choice of puzzles, their level and their order from easy to hard are only tested.
+- A graded book has no sum twice, though the code that tells whether two sums are the same is only tested. 93 × 97 and 97 × 93 count as different. That other books have no repeats is only tested.
+- No puzzle or answer is split across pages, and nor is the copy of a puzzle that goes with its steps.
+- No page is too tall, and filling the pages loses, repeats and reorders nothing. A paragraph that's taller than a page is cut up first, which is only tested. Each line's width is checked on every run, and no book is printed if one is too wide.
+- The first page has the number that `--first-page` gives, and each later page has one more than the page before.
+- A graded book's page numbers are checked against its finished pages on every run, and no book is printed if they differ. It's proved that a number that passes is right: it names a part's first page, or the page with that puzzle's heading among the hints, steps or answers. Printing each number on the right line, and listing every part in Contents, is only tested.
+- Once a book is made, the command exits with 0 only if it has written every page, line for line, with a form feed between them.
+
+**What these proofs leave out**
+
+Turning a puzzle into text is only tested. That covers its drawing, with boxes in the puzzle and digits in the answer, and the number in its heading. It also covers the printed hints and steps: that they're all there, that they belong to that puzzle, and that their words and digits are right.
+
+It's also only tested that a reasonable request gets a book, and that the options other than `--first-page` are passed on as the editor gave them.
 
 ## What's only tested
 
