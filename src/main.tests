@@ -2,7 +2,7 @@
 import codec
 import sha256
 import server/scenarios { CommandResult, run_command }
-import ./brute_force { is_multiplication, read_numbers }
+import ./brute_force { is_multiplication, read_numbers, solutions }
 import ./graded_proofreader { check_graded_book }
 import ./levels
 import ./proofreader
@@ -113,6 +113,16 @@ test "a proofreader finds no fault in a long book" with scenarios {
       == Set.of(levels.sizes(difficulty))
     expect levels.longest_shortlist(puzzles.flat_map(puzzle => puzzle.moves))
       == if difficulty is :hard { 4 } else { 1 }
+  })
+}
+
+test "another remainder, order or operation doesn't make a new sum" with scenarios {
+  (seed, smaller, larger) = each((78, 40, 53), (84, 74, 89), (63, 57, 99))
+  with_tool(() => {
+    text = run_command("--difficulty easy --count 20 --seed {seed}").stdout
+    puzzles = proofreader.check_book(text, :easy, width: 40, height: 30, count: 20)
+    expect puzzles.count(puzzle => solutions(puzzle.drawing)[0][..2].sorted() == [smaller, larger])
+      == 1
   })
 }
 
