@@ -6,7 +6,7 @@ import ./facts { Digit }
 import ./hints
 import ./pages { Block, Page, PageSize, Section, blocks_under, margin_lines, printed_under }
 import ./prose { wrap }
-import ./puzzles { Puzzle }
+import ./puzzles { Puzzle, has_no_repeats }
 import ./setter { Setter }
 import ./sums { Form, Operation, Sum }
 
@@ -95,7 +95,9 @@ pub fn Request.smallest_page(self) -> PageSize {
 }
 
 pub fn set_puzzles(request: Request) -> List<Puzzle> {
-  claim if succeeds { result.size == max(request.count, 0) }
+  claim if succeeds {
+    result.size == max(request.count, 0) and has_no_repeats(result)
+  }
 
   shapes = request.operations.map(operation => request.shapes(operation))
   if shapes.any(choices => choices.is_empty()) {
@@ -235,11 +237,12 @@ pub fn make(request: Request) -> List<Page> {
 
   claim if succeeds { pages.are_numbered(result, request.first_page) }
 
-  // It has as many puzzles as were asked for. Each is whole on one page, and so are its answer and
-  // the copy that goes with its steps.
+  // It has as many puzzles as were asked for, and no sum twice. Each is whole on one page, and so
+  // are its answer and the copy that goes with its steps.
   claim if succeeds {
     any puzzles: [Puzzle] {
       puzzles.size == max(request.count, 0)
+        and has_no_repeats(puzzles)
         and printed_under("Puzzles", result).size == puzzles.size
         and printed_under("Answers", result).size == puzzles.size
         and every at, puzzle in puzzles {

@@ -1,3 +1,5 @@
+import ./proofreader { two_numbers }
+
 const request = Request {
   page: PageSize { width: 40, height: 30 },
   operations: [:multiplication, :division],
@@ -36,6 +38,14 @@ test "only a hard book's instructions end by explaining shortlists" {
 test "the operations take turns" {
   operations = set_puzzles(Request { ..request, count: 3 }).map(puzzle => puzzle.form.operation)
   expect operations == [:multiplication, :division, :multiplication]
+}
+
+// Easy sums are the fewest, so a book of this length would nearly always repeat one by chance.
+test "no two puzzles in a long book have the same two numbers" {
+  set_time_limit(120s)
+  puzzles = set_puzzles(Request { ..request, count: 250, seed: each(0..4) })
+  pairs = puzzles.map(puzzle => two_numbers(answer_block(1, puzzle)[2..]))
+  expect Set.of(pairs).size == 250
 }
 
 test "a narrow page gets the sums that fit it" {

@@ -3,13 +3,13 @@ import ./book {
   answer_block, hint_lines, instructions_section, paragraph, question_block, solution_sections,
   steps_title,
 }
-import ./graded_puzzles { GradedRequest, has_no_repeats, set_puzzles }
+import ./graded_puzzles { GradedRequest, set_puzzles }
 import ./hints
 import ./page_index { PageIndex, Part, PartStart, References, is_right }
 import ./pages {
   Block, Page, PageSize, Section, are_numbered, blocks_under, fits, lay_out, printed_under,
 }
-import ./puzzles { Puzzle }
+import ./puzzles { Puzzle, has_no_repeats }
 
 // A number that's too long makes the line too wide, and then no book is laid out.
 fn contents_line(start: PartStart, width: Int) -> Text {

@@ -3,7 +3,7 @@ import ./book { Refusal, Request }
 import ./difficulty { Difficulty }
 import ./hints { needs_thought }
 import ./pages { PageSize }
-import ./puzzles { Puzzle }
+import ./puzzles { Puzzle, has_no_repeats }
 import ./setter { Setter }
 import ./sums { Operation }
 
@@ -68,12 +68,6 @@ fn sum_key(puzzle: Puzzle) -> SumKey {
 
 fn effort(puzzle: Puzzle) -> (Int, Int) {
   (puzzle.steps.count(step => needs_thought(step)), puzzle.steps.size)
-}
-
-pub spec fn has_no_repeats(puzzles: [Puzzle]) -> Bool {
-  every later in 0..puzzles.size {
-    every earlier in 0..later { sum_key(puzzles[earlier]) != sum_key(puzzles[later]) }
-  }
 }
 
 proof fn order_makes_no_repeats(before: [Puzzle], after: [Puzzle]) {

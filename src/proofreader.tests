@@ -125,6 +125,11 @@ fn check_puzzle(puzzle: [Text], steps: [List<Text>], answer: [Text]) -> List<Mov
   reader.follow(puzzle, unwrapped(steps[2..]), answer_rows)
 }
 
+// Returns an answer's top number and multiplier, or its quotient and divisor, smallest first.
+pub fn two_numbers(answer: [Text]) -> List<Int> {
+  read_numbers(answer)[..2].map(row => phrases.number(row.pattern)).sorted()
+}
+
 pub data Checked { drawing: List<Text>, moves: List<Move> }
 
 pub fn check_book(
@@ -143,7 +148,8 @@ pub fn check_pages(pages: [Page], difficulties: [Difficulty]) -> List<Checked> {
   count = difficulties.size
   puzzles = drawings_in(pages, "Puzzles")
   answers = drawings_in(pages, "Answers")
-  expect puzzles.size == count and Set.of(answers).size == count
+  expect puzzles.size == count and answers.size == count
+  expect Set.of(answers.map(answer => two_numbers(answer))).size == count
 
   small_hints = hints_in(pages, "Small hints")
   bigger_hints = hints_in(pages, "Bigger hints")

@@ -3,7 +3,7 @@
 import ./deductions { Candidates, Deduction, allows, is_solution, keeps_shown }
 import ./facts { Cell, Digit }
 import ./sums { Form, Sum }
-import ./working { is_worked }
+import ./working { is_worked, row_value }
 
 // A deduction, with what the reader knows before and after it.
 pub data Step { deduction: Deduction, before: Candidates, after: Candidates }
@@ -44,6 +44,23 @@ pub type Puzzle {
   claim every row in @form.rows {
     if @answer.get(row.number.first) == 0 { @shown.get(row.number.first) is some(some(_)) }
   }
+
+// A sum's two numbers are its top number and multiplier, or its quotient and divisor.
+spec fn two_numbers(puzzle: Puzzle) -> (Int, Int) {
+  (row_value(puzzle.form.rows, puzzle.answer, 0), row_value(puzzle.form.rows, puzzle.answer, 1))
+}
+
+// The order of the numbers, the operation and the remainder make no difference to a reader.
+pub spec fn is_same_sum(one: Puzzle, other: Puzzle) -> Bool {
+  (a, b) = two_numbers(one)
+  two_numbers(other) == (a, b) or two_numbers(other) == (b, a)
+}
+
+pub spec fn has_no_repeats(puzzles: [Puzzle]) -> Bool {
+  every later in 0..puzzles.size {
+    every earlier in 0..later { not is_same_sum(puzzles[earlier], puzzles[later]) }
+  }
+}
 
 // Returns none unless the deductions recover every hidden cell, and none is a number's first 0.
 pub fn Puzzle.of(sum: Sum, hidden: [Cell], deductions: [Deduction]) -> Puzzle? {
