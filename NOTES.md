@@ -12,7 +12,7 @@ None.
 6. The editor gets the operations and the difficulty that she chose. In a graded book, each puzzle is of the level that its part names.
 7. A reader who follows the bigger hint's route needs nothing else but arithmetic and bringing down to fill every box.
 8. Every page number that a graded book gives is right: the part, or that puzzle's own hint, steps or answer, begins on the page that's headed with that number.
-9. No sum appears twice in a book.
+9. No two puzzles in a book have the same two numbers: the top number and multiplier, or the divisor and quotient, in either order and whatever the operation or remainder.
 10. The first page has the number that the editor asked for, and each later page has one more than the page before.
 11. Where the numbering begins changes nothing but page numbers, and the dots that lead to them in Contents. Without `--first-page`, it begins at 1.
 
@@ -29,11 +29,12 @@ None.
 - A multiplication has at least 2 × 2 digits if it's easy, 3 × 2 if it's medium and 3 × 3 if it's hard.
 - Divisions are refused below 19 characters, or 21 if they're hard, so that no book has only the smallest ones.
 - With both operations, the puzzles alternate, beginning with a multiplication. Each level of a graded book is set that way, and then sorted.
+- A larger count begins with a smaller count's puzzles. Passing over a repeat changes no puzzle before it.
 - The setter gives up after 2,000 sums in a row that are repeats or too easy, and then prints no book.
 - Each grade of hint, each puzzle's steps and the answers begin a new page, so that looking one up gives no more away.
 - A level of a graded book has the puzzles that `--difficulty` and `--count` give with the same seed, operations and width, on a page two lines shorter.
 - A puzzle whose sum is in an easier level is replaced by the next one of its operation that a larger count would give, and whose sum isn't in the book yet. If that count would be refused, the level has run out.
-- Two sums are the same if they have the same operation and the same rows, so 234 × 567 isn't a repeat of 567 × 234.
+- Two puzzles may share one of their two numbers.
 - Within a level, the puzzle with fewer steps headed Last digits, Carries or Size limits comes first. A tie goes to the one with fewer steps in all, and then to the one that was set first.
 - A replacement counts as set when a larger count would give it. It doesn't take the turn of the puzzle that it replaces.
 - Contents has a line for each later part, with one for all the steps. A line is the name, a space, dots, a space and the part's first page, and is exactly as wide as the page.

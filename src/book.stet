@@ -106,6 +106,9 @@ pub fn set_puzzles(request: Request) -> List<Puzzle> {
 
   var setter = Setter(request.seed, request.difficulty), puzzles = List<Puzzle>()
   for at in 0..request.count {
+    invariant every puzzle in puzzles { setter.used.has(puzzle.key) }
+    invariant has_no_repeats(puzzles)
+
     puzzles.push(setter.next(shapes[at % shapes.size]) else fail Refusal.ran_out(at))
   }
 

@@ -3,7 +3,7 @@ import ./book { Refusal, Request }
 import ./difficulty { Difficulty }
 import ./hints { needs_thought }
 import ./pages { PageSize }
-import ./puzzles { Puzzle, has_no_repeats }
+import ./puzzles { Puzzle, SumKey, has_no_repeats }
 import ./setter { Setter }
 import ./sums { Operation }
 
@@ -56,16 +56,6 @@ fn GradedRequest.smallest_page(self) -> PageSize {
   page
 }
 
-// What makes two sums the same. Their digits alone don't say where each row ends.
-data SumKey { operation: Operation, rows: List<Int> }
-
-fn sum_key(puzzle: Puzzle) -> SumKey {
-  SumKey {
-    operation: puzzle.form.operation,
-    rows: puzzle.form.rows.map(row => row.number.value(puzzle.answer)),
-  }
-}
-
 fn effort(puzzle: Puzzle) -> (Int, Int) {
   (puzzle.steps.count(step => needs_thought(step)), puzzle.steps.size)
 }
@@ -88,9 +78,7 @@ fn set_level(level: Request, edit used: Set<SumKey>) -> List<Puzzle> {
   }
 
   claim if succeeds {
-    every puzzle in result {
-      used.has(sum_key(puzzle)) and not (old used).has(sum_key(puzzle))
-    }
+    every puzzle in result { used.has(puzzle.key) and not (old used).has(puzzle.key) }
   }
 
   claim every key: SumKey {
@@ -105,16 +93,16 @@ fn set_level(level: Request, edit used: Set<SumKey>) -> List<Puzzle> {
       if (old used).has(key) { used.has(key) }
     }
 
-    invariant every puzzle in puzzles { used.has(sum_key(puzzle)) }
-    invariant every puzzle in puzzles { not (old used).has(sum_key(puzzle)) }
+    invariant has_no_repeats(puzzles)
+    invariant every puzzle in puzzles { used.has(puzzle.key) }
+    invariant every puzzle in puzzles { not (old used).has(puzzle.key) }
 
     // An operation that has its share still takes its turn, as it would with a larger count.
     puzzle = setter.next(shapes[turn])
       else fail LevelRanOut { difficulty: level.difficulty, found: puzzles.size }
-    key = sum_key(puzzle)
-    if wanted[turn] > 0 and not used.has(key) {
+    if wanted[turn] > 0 and not used.has(puzzle.key) {
       wanted[turn] -= 1
-      used.add(key)
+      used.add(puzzle.key)
       puzzles.push(puzzle)
     }
 

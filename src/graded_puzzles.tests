@@ -1,4 +1,5 @@
 import ./drawing
+import ./proofreader { two_numbers }
 
 const request = GradedRequest {
   page: PageSize { width: 40, height: 30 },
@@ -13,16 +14,21 @@ fn worked(puzzle: Puzzle) -> Text {
   drawing.draw(puzzle.form, puzzle.answer.map(digit => some(digit))).join("\n")
 }
 
+fn is_among(sums: [Text], sum: Text) -> Bool {
+  numbers = two_numbers(sum.lines().map(line => copy line))
+  sums.any(other => two_numbers(other.lines().map(line => copy line)) == numbers)
+}
+
 // The owner's rules for a level, a sentence at a time. `easier` has the sums of the levels before.
 fn model_level(plain: Request, easier: [Text]) -> List<Text> {
   longer = book.set_puzzles(Request { ..plain, count: 2 * plain.count + 20 })
   sums = longer.map(worked)
   var chosen = List.filled_by(plain.count, at => Int(at))
   for at in 0..plain.count {
-    if not easier.has(sums[at]) { continue }
+    if not is_among(easier, sums[at]) { continue }
     var next = plain.count
     while longer[next].form.operation != longer[at].form.operation
-        or easier.has(sums[next])
+        or is_among(easier, sums[next])
         or chosen.has(next) {
       next += 1
     }
@@ -87,7 +93,7 @@ test "each repeat gets the next unused sum of its operation" {
   level = plain_book(request, :easy, each(3, 4))
   first = book.set_puzzles(Request { ..level, count: 7 })
   repeats = first.filter(_ => each(false, true))
-  var used = Set.of(repeats.map(sum_key))
+  var used = Set.of(repeats.map(puzzle => puzzle.key))
   expect set_level(level, edit used).map(worked) == model_level(level, repeats.map(worked))
 }
 

@@ -8,11 +8,21 @@ import ./working { is_worked, row_value }
 // A deduction, with what the reader knows before and after it.
 pub data Step { deduction: Deduction, before: Candidates, after: Candidates }
 
+// Two sums are the same just when their keys are equal.
+pub data SumKey { smaller: Int, larger: Int }
+
+pub fn sum_key(sum: Sum) -> SumKey {
+  first = sum.form.rows[0].number.value(sum.digits)
+  second = sum.form.rows[1].number.value(sum.digits)
+  SumKey { smaller: min(first, second), larger: max(first, second) }
+}
+
 pub type Puzzle {
   pub readonly form: Form,
   pub readonly shown: List<Digit?>,
   pub readonly answer: List<Digit>,
   pub readonly steps: List<Step>,
+  pub readonly key: SumKey,
 }
   // The answer is a solution, and there's no other.
   claim is_solution(@form, @shown, @answer)
@@ -44,6 +54,10 @@ pub type Puzzle {
   claim every row in @form.rows {
     if @answer.get(row.number.first) == 0 { @shown.get(row.number.first) is some(some(_)) }
   }
+
+  // The key has the sum's two numbers.
+  claim @key.smaller == min(row_value(@form.rows, @answer, 0), row_value(@form.rows, @answer, 1))
+  claim @key.larger == max(row_value(@form.rows, @answer, 0), row_value(@form.rows, @answer, 1))
 
 // A sum's two numbers are its top number and multiplier, or its quotient and divisor.
 spec fn two_numbers(puzzle: Puzzle) -> (Int, Int) {
@@ -89,5 +103,5 @@ pub fn Puzzle.of(sum: Sum, hidden: [Cell], deductions: [Deduction]) -> Puzzle? {
   }
 
   if not candidates.is_complete() { return none }
-  Puzzle { form, shown, answer: sum.digits, steps }
+  Puzzle { form, shown, answer: sum.digits, steps, key: sum_key(sum) }
 }

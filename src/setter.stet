@@ -4,7 +4,7 @@ import ./deductions { Deduction }
 import ./difficulty { Difficulty, Shape }
 import ./facts { Cell, Digit }
 import ./grading
-import ./puzzles { Puzzle }
+import ./puzzles { Puzzle, SumKey, sum_key }
 import ./solver { Skill }
 import ./sums { Sum }
 
@@ -50,23 +50,37 @@ fn hide_digits(sum: Sum, order: [Cell], skill: Skill) -> Puzzle {
   Puzzle.of(sum, hidden, direct) else panic("the solver's deductions fill every box")
 }
 
-pub type Setter { rng: Rng, difficulty: Difficulty, used: Set<List<Digit>> }
+pub type Setter {
+  rng: Rng,
+  difficulty: Difficulty,
+  answers: Set<List<Digit>>,
+  pub readonly used: Set<SumKey>,
+}
 
 pub fn Setter.new(seed: Int, difficulty: Difficulty) -> Setter {
-  Setter { rng: random.new(seed), difficulty, used: Set() }
+  Setter { rng: random.new(seed), difficulty, answers: Set(), used: Set() }
 }
 
 // Returns a puzzle of one of the shapes, on a sum that this setter hasn't used, or none if it can't
 // find one.
 pub fn Setter.next(edit self, shapes: [Shape]) -> Puzzle? {
+  claim if result is some(puzzle) { @used.has(puzzle.key) and not (old @used).has(puzzle.key) }
+  claim @used.has_all(old @used)
+
   for _ in 0..max_attempts {
     shape = try @rng.choice(shapes)
     sum = random_sum(edit @rng, shape)
-    if @used.has(sum.digits) { continue }
 
-    puzzle = hide_digits(sum, hiding_order(edit @rng, sum), @difficulty.skill())
+    // A seed's book depends on every random draw. So that seeds keep their books, a hiding order is
+    // drawn for any sum but an exact copy, even if it's then passed over as a repeat.
+    if @answers.has(sum.digits) { continue }
+    order = hiding_order(edit @rng, sum)
+    if @used.has(sum_key(sum)) { continue }
+
+    puzzle = hide_digits(sum, order, @difficulty.skill())
     if not grading.can_solve(puzzle, @difficulty.lesser_skill()) {
-      @used.add(sum.digits)
+      @answers.add(sum.digits)
+      @used.add(puzzle.key)
       return puzzle
     }
   }

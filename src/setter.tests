@@ -2,6 +2,7 @@ import ./brute_force
 import ./calculator
 import ./drawing
 import ./hints
+import ./proofreader { two_numbers }
 import ./prose
 import ./reader
 
@@ -45,15 +46,46 @@ test "each level asks more than the one below" {
   expect (is_basic and not has_shortlist) == (difficulty == :easy)
 }
 
+fn numbers_of(puzzle: Puzzle) -> List<Int> {
+  two_numbers(drawing.draw(puzzle.form, puzzle.answer.map(digit => some(digit))))
+}
+
 test "the setter runs out rather than repeat a sum" {
-  var setter = Setter(1, :easy), answers = List<List<Digit>>()
+  var setter = Setter(1, :easy), pairs = List<List<Int>>()
   while setter.next([Shape { operation: :multiplication, base_digits: 1, factors: 2 }])
       is some(puzzle) {
-    expect not answers.has(puzzle.answer)
-    answers.push(puzzle.answer)
+    expect not pairs.has(numbers_of(puzzle))
+    pairs.push(numbers_of(puzzle))
   }
 
-  expect answers.size > 100
+  expect pairs.size > 100
+}
+
+// Sets easy puzzles with no thought for repeats but exact copies, and stops before the first
+// repeat.
+fn puzzles_before_repeat(seed: Int, shapes: [Shape]) -> List<Puzzle> {
+  var rng = random.new(seed), set = List<Puzzle>()
+  loop {
+    shape = rng.choice(shapes) else panic("there are shapes")
+    sum = random_sum(edit rng, shape)
+    if set.any(earlier => earlier.answer == sum.digits) { continue }
+
+    puzzle = hide_digits(sum, hiding_order(edit rng, sum), Difficulty.easy.skill())
+    if grading.can_solve(puzzle, Difficulty.easy.lesser_skill()) { continue }
+    if set.any(earlier => numbers_of(earlier) == numbers_of(puzzle)) { return set }
+    set.push(puzzle)
+  }
+}
+
+// There are few sums of these shapes, so copies and repeats that are too easy often come up first.
+test "avoiding repeats changes no puzzle before the first one" {
+  seed = each(0..30)
+  shapes = sums.Operation.all.map(operation => Shape { operation, base_digits: 1, factors: 2 })
+  var setter = Setter(seed, :easy)
+  for expected in puzzles_before_repeat(seed, shapes) {
+    puzzle = setter.next(shapes) else panic("the setter hasn't run out")
+    expect (puzzle.answer, puzzle.shown) == (expected.answer, expected.shown)
+  }
 }
 
 test "no partial product is 0 or a copy of another row" {

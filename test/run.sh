@@ -13,7 +13,7 @@ code=0
 [ ! -s book ]
 grep -q 'found only [0-9]* different puzzles' err
 
-# There are 55,328 easy multiplications, and the setter doesn't give up while most are unused.
+# There are 53,788 different easy multiplications, and the setter doesn't give up while most are unused.
 [ "$(tr -cd 0-9 < err)" -gt 27664 ]
 
 # A book that can't be written isn't reported as a success.
