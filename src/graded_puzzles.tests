@@ -81,6 +81,25 @@ test "each level has a plain book's puzzles, in order of effort" {
   expect set_puzzles(wanted).map(worked) == model(wanted)
 }
 
+fn row_values(puzzle: Puzzle) -> Set<Int> {
+  Set.of(puzzle.form.rows.map(row => row.number.value(puzzle.answer)))
+}
+
+// Says whether a reader could copy three rows or more of some puzzle from another.
+fn has_giveaway(puzzles: [Puzzle]) -> Bool {
+  rows = puzzles.map(row_values)
+  for later in 0..rows.size {
+    if rows[..later].any(earlier => earlier.intersection(rows[later]).size >= 3) { return true }
+  }
+
+  false
+}
+
+test "the first easy puzzle doesn't give away the first medium one" {
+  wanted = GradedRequest { ..request, easy: 2, medium: 2, hard: 1, seed: 7 }
+  expect not has_giveaway(set_puzzles(wanted))
+}
+
 test "a level has only the sums that fit a page two lines shorter" {
   page = PageSize { width: 40, height: each(17..=20) }
   wanted = GradedRequest { ..request, page, easy: 0, medium: 10 }
