@@ -100,6 +100,16 @@ test "the first easy puzzle doesn't give away the first medium one" {
   expect not has_giveaway(set_puzzles(wanted))
 }
 
+// Unrelated puzzles have that much in common in a few books out of a thousand.
+test "one level gives another away no more often than by chance" {
+  set_time_limit(120s)
+  operation = each(Operation.all)
+  first_seed = each(0, Int.min_value(), Int.max_value() - 19)
+  wanted = GradedRequest { ..request, operations: [operation], easy: 1, medium: 1, hard: 1 }
+  books = List.filled_by(20, at => set_puzzles(GradedRequest { ..wanted, seed: first_seed + at }))
+  expect books.count(puzzles => has_giveaway(puzzles)) <= 1
+}
+
 test "a level has only the sums that fit a page two lines shorter" {
   page = PageSize { width: 40, height: each(17..=20) }
   wanted = GradedRequest { ..request, page, easy: 0, medium: 10 }
