@@ -32,7 +32,8 @@ None.
 - A larger count begins with a smaller count's puzzles. Passing over a repeat changes no puzzle before it.
 - The setter gives up after 2,000 sums in a row that are repeats or too easy, and then prints no book.
 - Each grade of hint, each puzzle's steps and the answers begin a new page, so that looking one up gives no more away.
-- A level of a graded book has the puzzles that `--difficulty` and `--count` give with the same seed, operations and width, on a page two lines shorter.
+- A level of a graded book has the puzzles that `--difficulty` and `--count` give with the level's seed and the same operations and width, on a page two lines shorter.
+- The easy level has the book's seed, the medium one that plus 1,000,000 and the hard one that plus 2,000,000, whichever levels the book has. Counting past the largest seed goes on from the smallest.
 - A puzzle whose sum is in an easier level is replaced by the next one of its operation that a larger count would give, and whose sum isn't in the book yet. If that count would be refused, the level has run out.
 - Two puzzles may share one of their two numbers.
 - Within a level, the puzzle with fewer steps headed Last digits, Carries or Size limits comes first. A tie goes to the one with fewer steps in all, and then to the one that was set first.

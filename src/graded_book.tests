@@ -4,7 +4,7 @@ const request = GradedRequest {
   easy: 1,
   medium: 0,
   hard: 2,
-  seed: 2,
+  seed: -1_999_998,
 }
 
 test "the contents list the parts that the book has" {

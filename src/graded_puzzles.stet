@@ -27,6 +27,13 @@ const min_width = 21
 // The lines under a puzzle's heading that give the pages of its hint and its answer.
 const reference_lines = 2
 
+// Each level has a seed of its own, or its first sums would begin with the other levels' digits.
+table seed_offset(difficulty: Difficulty) -> Int {
+  :easy   => 0
+  :medium => 1_000_000
+  :hard   => 2_000_000
+}
+
 // Returns the book of one difficulty that a level takes its puzzles from.
 fn GradedRequest.level(self, difficulty: Difficulty) -> Request {
   Request {
@@ -38,7 +45,7 @@ fn GradedRequest.level(self, difficulty: Difficulty) -> Request {
       :medium => @medium
       :hard => @hard
     },
-    seed: @seed,
+    seed: @seed +% seed_offset(difficulty),
   }
 }
 

@@ -47,9 +47,16 @@ fn model_level(plain: Request, easier: [Text]) -> List<Text> {
   ranks.sorted().map(rank => sums[rank.2])
 }
 
+// Counting past the largest seed goes on from the smallest.
+fn seed_after(seed: Int, steps: Size) -> Int {
+  if seed <= Int.max_value() - steps { return seed + steps }
+  Int.min_value() + (steps - (Int.max_value() - seed) - 1)
+}
+
 fn plain_book(wanted: GradedRequest, difficulty: Difficulty, count: Int) -> Request {
   page = PageSize { width: wanted.page.width, height: wanted.page.height - 2 }
-  Request { page, operations: wanted.operations, difficulty, count, seed: wanted.seed }
+  seed = seed_after(wanted.seed, Int(difficulty) * 1_000_000)
+  Request { page, operations: wanted.operations, difficulty, count, seed }
 }
 
 fn model(wanted: GradedRequest) -> List<Text> {
@@ -59,25 +66,33 @@ fn model(wanted: GradedRequest) -> List<Text> {
 }
 
 test "a medium puzzle on an easy puzzle's sum is replaced" {
-  repeat = worked(book.set_puzzles(plain_book(request, :easy, 4))[3])
-  expect worked(book.set_puzzles(plain_book(request, :medium, 4))[3]) == repeat
+  wanted = GradedRequest { ..request, seed: each(3690, 15_927) }
+  repeat = worked(book.set_puzzles(plain_book(wanted, :medium, 4))[1])
+  expect is_among(book.set_puzzles(plain_book(wanted, :easy, 4)).map(worked), repeat)
 
-  sums = set_puzzles(request).map(worked)
-  expect sums.count(sum => sum == repeat) == 1
-  expect sums == model(request)
+  sums = set_puzzles(wanted).map(worked)
+  expect sums.count(sum => is_among([repeat], sum)) == 1
+  expect sums == model(wanted)
 }
 
-test "hard puzzles on medium puzzles' sums are replaced" {
+test "a hard puzzle on a medium puzzle's sum is replaced" {
   page = PageSize { width: 24, height: 21 }
-  wanted = GradedRequest { page, operations: [:division], easy: 6, medium: 9, hard: 6, seed: 112 }
+  wanted = GradedRequest { page, operations: [:division], easy: 6, medium: 9, hard: 6, seed: 198 }
   sums = set_puzzles(wanted).map(worked)
   plain = book.set_puzzles(plain_book(wanted, :hard, 6)).map(worked)
-  expect plain.count(sum => sums[6..15].has(sum)) == 3
+  expect plain.count(sum => is_among(sums[6..15], sum)) == 1
   expect sums == model(wanted)
 }
 
 test "each level has a plain book's puzzles, in order of effort" {
   wanted = GradedRequest { ..request, easy: 15, medium: each(0, 7), hard: 3, seed: each(0..3) }
+  expect set_puzzles(wanted).map(worked) == model(wanted)
+}
+
+test "every seed gives each level its own, whichever levels the book has" {
+  set_time_limit(120s)
+  seed = Int.max_value() - each(0, 999_999, 1_000_000, 1_999_999, 2_000_000)
+  wanted = GradedRequest { ..request, easy: 0, medium: each(0, 1), hard: 1, seed }
   expect set_puzzles(wanted).map(worked) == model(wanted)
 }
 

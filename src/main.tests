@@ -295,8 +295,9 @@ test "a proofreader finds no fault in a long graded book" with scenarios {
 
 test "a hint that fills its page leaves its reference for the next" with scenarios {
   with_tool(() => {
-    text =
-      run_command("--hard 1 --operations multiplication --width 21 --height 16 --seed 6").stdout
+    text = run_command(
+      "--hard 1 --operations multiplication --width 21 --height 16 --seed -1999994"
+    ).stdout
     expect text.contains("\n\nSteps: page")
     check_graded_book(text, width: 21, height: 16, easy: 0, medium: 0, hard: 1)
   })

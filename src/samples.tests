@@ -146,6 +146,29 @@ pub const books: List<Sample> = [
       """,
     digest: "7fe59b45d0b391047c7e08f9543cd0dd459307dc0ec7301877de74a1ff7ce444",
   },
+  // Both sums have 83 as one of their two numbers, which isn't a repeat.
+  Sample {
+    arguments: "--difficulty easy --count 2 --seed 106",
+    hints: """
+      Puzzle 1
+      Start with the addition, and think about
+      last digits.
+      Puzzle 2
+      Fill in what you can work out directly.
+      Then look at B × A1 = D, and think about
+      last digits.
+      Puzzle 1
+      Find E4 by last digits. The rest is
+      arithmetic. To start you off, E4 is 7.
+      Puzzle 2
+      Find A1 by last digits, then
+      E2 by last digits, then
+      F3 by last digits, then
+      A2 by last digits. The rest is
+      arithmetic. To start you off, A1 is 8.
+      """,
+    digest: "cef9dacf1cac2fc284f5610d380a914fb8db96ce61460c59bf890485aa7118fa",
+  },
 ]
 
 // The digest is the SHA-256 of the whole book.
@@ -159,13 +182,13 @@ pub const graded_books: List<GradedSample> = [
       How to play .......................... 2
       Easy puzzles ......................... 3
       Medium puzzles ....................... 4
-      Hard puzzles ......................... 5
-      Small hints .......................... 6
-      Bigger hints ......................... 7
-      Steps ................................ 9
-      Answers ............................. 25
+      Hard puzzles ......................... 6
+      Small hints .......................... 7
+      Bigger hints ......................... 9
+      Steps ............................... 11
+      Answers ............................. 27
       """,
-    digest: "cdd2c20d3f6f8c82582d93ef84f5c6e4da0e1032792bdbd619586e5fc938ab4f",
+    digest: "551c6db40feebfe2dfcff2c18f70d171d0293d30533f1448abec9164099dff80",
   },
   // It has one level, and only divisions.
   GradedSample {
@@ -176,23 +199,23 @@ pub const graded_books: List<GradedSample> = [
       Small hints .......................... 9
       Bigger hints ........................ 11
       Steps ............................... 14
-      Answers ............................. 36
+      Answers ............................. 35
       """,
-    digest: "2c02e6fad35db11bbf16cff717182a55508e98845a9de8d019a7c55e1b1770a7",
+    digest: "b3e8fa5bf33f3470c1a76236df113a031b7238b710bb1b00a146f7b2a9465c4c",
   },
-  // The fourth medium puzzle has the fourth easy one's sum, and is replaced.
+  // It has two levels of four puzzles.
   GradedSample {
     arguments: "--easy 4 --medium 4 --seed 306",
     contents: """
       How to play .......................... 2
       Easy puzzles ......................... 3
       Medium puzzles ....................... 5
-      Small hints .......................... 8
-      Bigger hints ........................ 10
-      Steps ............................... 13
+      Small hints .......................... 7
+      Bigger hints ......................... 9
+      Steps ............................... 12
       Answers ............................. 32
       """,
-    digest: "05a85af59f10916c02ff9e7782aec8331b30816a7c317927709039baff139ec6",
+    digest: "ebb6bfe8d55fd5b8efbda3bd74c6cb776022477dd1ec0d49c7ee82e94627b1b9",
   },
   // This is the smallest page for these puzzles, and the bigger hints run on.
   GradedSample {
@@ -203,10 +226,10 @@ pub const graded_books: List<GradedSample> = [
       Hard puzzles ...... 6
       Small hints ....... 8
       Bigger hints ..... 10
-      Steps ............ 16
-      Answers .......... 54
+      Steps ............ 15
+      Answers .......... 43
       """,
-    digest: "73ec49118bec4391d5b416408d376197215339182f966b2eceb5100ef74aee88",
+    digest: "d5d61ac9871636c822963858d3744d9036d99ab7e518f21830d5248d721481ae",
   },
   // Each puzzle has a page to itself.
   GradedSample {
@@ -217,9 +240,66 @@ pub const graded_books: List<GradedSample> = [
       Small hints .................. 6
       Bigger hints ................. 7
       Steps ........................ 9
-      Answers ..................... 20
+      Answers ..................... 26
       """,
-    digest: "8af25b24a2f2e78b2e90c6f07988dfc705c0eab47606907d01854419862cc01c",
+    digest: "f45e48d982a44ebf4b00efb07fddb5ca761fbf692b780001affac27182bd0ac8",
+  },
+  // Each level's division has a seed of its own.
+  GradedSample {
+    arguments: "--easy 1 --medium 1 --hard 1 --operations division --seed 7",
+    contents: """
+      How to play .......................... 2
+      Easy puzzles ......................... 3
+      Medium puzzles ....................... 4
+      Hard puzzles ......................... 5
+      Small hints .......................... 6
+      Bigger hints ......................... 7
+      Steps ................................ 9
+      Answers ............................. 23
+      """,
+    digest: "b29c2f9fc846de1a76d6ace3a69ede6ed25d6d1394cc1eed9e850e03d1f72715",
+  },
+  // The medium level has the largest seed, and the hard level's goes on from the smallest.
+  GradedSample {
+    arguments: "--medium 1 --hard 1 --seed 9223372036853775807",
+    contents: """
+      How to play .......................... 2
+      Medium puzzles ....................... 3
+      Hard puzzles ......................... 4
+      Small hints .......................... 5
+      Bigger hints ......................... 6
+      Steps ................................ 7
+      Answers ............................. 14
+      """,
+    digest: "836613f0f446ad0108ba3d00192fb185221dcd4ae4feb625b609f9e541835913",
+  },
+  // A medium division has an easy one's divisor and quotient, and is replaced.
+  GradedSample {
+    arguments: "--easy 2 --medium 2 --seed 3690",
+    contents: """
+      How to play .......................... 2
+      Easy puzzles ......................... 3
+      Medium puzzles ....................... 4
+      Small hints .......................... 5
+      Bigger hints ......................... 6
+      Steps ................................ 8
+      Answers ............................. 18
+      """,
+    digest: "d6a3130c5b7c77818e30226c32d1cda2c8f721a5e136ce02d2671c346e6da91c",
+  },
+  // A medium division has an easy multiplication's two numbers, and is replaced.
+  GradedSample {
+    arguments: "--easy 3 --medium 2 --seed 15927",
+    contents: """
+      How to play .......................... 2
+      Easy puzzles ......................... 3
+      Medium puzzles ....................... 5
+      Small hints .......................... 6
+      Bigger hints ......................... 7
+      Steps ................................ 9
+      Answers ............................. 22
+      """,
+    digest: "c53643061c4489dd10466d2a24d482fc3dd8a9e0767471a08ef733d664d5348c",
   },
 ]
 
