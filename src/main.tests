@@ -303,6 +303,13 @@ test "a hint that fills its page leaves its reference for the next" with scenari
   })
 }
 
+test "a reference that's left for the next page says which puzzle it's for" with scenarios {
+  with_tool(() => {
+    text = run_command("--hard 5 --width 21 --height 20 --seed -2000000").stdout
+    expect text.contains("\n\nPuzzle 2, continued\nSteps: page ")
+  })
+}
+
 test "the sample books with a first page come out exactly" with scenarios {
   sample = each(samples.numbered_books)
   with_tool(() => {
