@@ -2,7 +2,7 @@
 // strikes out the references and has the rest proofread like any other book.
 import ./difficulty { Difficulty }
 import ./phrases { unreadable }
-import ./proofreader { Checked, Page, check_pages, read_pages }
+import ./proofreader { Checked, Page, check_pages, read_pages, strike_continued_headings }
 
 table level_named(title: Str) -> Difficulty? {
   "Easy puzzles"   => :easy
@@ -121,6 +121,7 @@ pub fn check_graded_book(
   check_parts(pages, difficulties)
   check_contents(pages, width)
   strike_puzzle_references(edit pages, difficulties)
+  strike_continued_headings(edit pages, width, height)
   strike_hint_references(edit pages)
   expect not pages.any(page => page.blocks.any(block => block.any(line => line.contains(": page"))))
   check_order(check_pages(pages, difficulties), difficulties)

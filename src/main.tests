@@ -199,6 +199,22 @@ test "a hard puzzle's hints fit the smallest page that the puzzle does" with sce
   })
 }
 
+// These pages are so small that most bigger hints run on, and a heading wraps on the narrower ones.
+test "a proofreader finds no fault wherever a hint is cut" with scenarios {
+  set_time_limit(120s)
+  width = each(16, 18, 19, 21)
+  height = each(14..=18)
+  with_tool(() => {
+    options = "--operations multiplication --width {width} --height {height} --seed {height}"
+    text = run_command("--difficulty hard --count 3 {options}").stdout
+    _ = proofreader.check_book(text, :hard, width, height, count: 3)
+    if width == 21 and height >= 16 {
+      graded = run_command("--hard 3 {options}").stdout
+      check_graded_book(graded, width, height, easy: 0, medium: 0, hard: 3)
+    }
+  })
+}
+
 test "the sample graded books come out exactly" with scenarios {
   sample = each(samples.graded_books)
   with_tool(() => {

@@ -27,6 +27,35 @@ pub fn read_pages(text: Str, width: Int, height: Int, first_page: Int) -> List<P
   pages
 }
 
+fn continued_heading(number: Int, width: Int) -> List<Text> {
+  line = "Puzzle {number}, continued"
+  if line.size <= width { [line] } else { ["Puzzle {number},", "continued"] }
+}
+
+// Whichever page a reader opens, each line of a hint is under its own puzzle's number. This checks
+// that, and strikes out the repeated headings so that the hints can be read straight through.
+pub fn strike_continued_headings(edit pages: List<Page>, width: Int, height: Int) {
+  for title in ["Small hints", "Bigger hints"] {
+    var number = 0, is_page_full = false
+    for edit page in pages {
+      if page.title != title { continue }
+      for at, edit block in page.blocks {
+        size = block.size
+        if block[0] == "Puzzle {number + 1}" {
+          number += 1
+        } else {
+          heading = continued_heading(number, width)
+          expect at == 0 and is_page_full
+          expect block.first_items(heading.size) == heading and size > heading.size
+          block.remove_range(0, heading.size)
+        }
+
+        is_page_full = size == height - 4
+      }
+    }
+  }
+}
+
 fn blocks_in(pages: [Page], title: Str) -> List<List<Text>> {
   pages.filter(page => page.title == title).flat_map(page => page.blocks)
 }
@@ -140,7 +169,9 @@ pub fn check_book(
   count: Int,
   first_page: Int = 1,
 ) -> List<Checked> {
-  check_pages(read_pages(text, width, height, first_page), List.filled(count, difficulty))
+  var pages = read_pages(text, width, height, first_page)
+  strike_continued_headings(edit pages, width, height)
+  check_pages(pages, List.filled(count, difficulty))
 }
 
 // `difficulties` has the level that each puzzle should be.
