@@ -15,6 +15,7 @@ None.
 9. No two puzzles in a book have the same two numbers: the top number and multiplier, or the divisor and quotient, in either order and whatever the operation or remainder.
 10. The first page has the number that the editor asked for, and each later page has one more than the page before.
 11. Where the numbering begins changes nothing but page numbers, and the dots that lead to them in Contents. Without `--first-page`, it begins at 1.
+12. Puzzles are numbered from 1 in order, and every line of a hint is under its own puzzle's number on that page.
 
 ## Other rules
 - A multiplier or a quotient uses the digits 2 to 9, each at most once. The reader isn't told so, and no deduction relies on it.
@@ -25,7 +26,8 @@ None.
 - The small hint ends with "That gives only a shortlist." if the step that it points to fills no box.
 - The bigger hint's route has an entry for each step headed Last digits, Carries or Size limits, in order. Its verb is "find" if the step fills its box, and "shortlist" if it doesn't. The digit given away is that of the first box that the route finds.
 - Entries that are next to each other in the route, with the same verb, box and technique, are given once. The verb is printed for the first entry, and then only where it changes.
-- A phrase such as "A3 by last digits" stays on one line where it fits, and its verb may end the line before. A hint that's taller than a page runs on.
+- A phrase such as "A3 by last digits" stays on one line where it fits, and its verb may end the line before.
+- A hint that's taller than a page fills its first page, and each later page of it begins "Puzzle 2, continued", with no blank line after. That heading wraps, and counts among the page's lines. A reference gives the page where the hint begins. Steps and How to play run on with no such heading.
 - A multiplication has at least 2 × 2 digits if it's easy, 3 × 2 if it's medium and 3 × 3 if it's hard.
 - Divisions are refused below 19 characters, or 21 if they're hard, so that no book has only the smallest ones.
 - With both operations, the puzzles alternate, beginning with a multiplication. Each level of a graded book is set that way, and then sorted.
@@ -41,5 +43,5 @@ None.
 - Contents has a line for each later part, with one for all the steps. A line is the name, a space, dots, a space and the part's first page, and is exactly as wide as the page.
 - A Contents line that has no room for dots is printed without them. At 21 characters, that's when the medium puzzles begin on the page numbered 10000 or later. From 100000 the line would be wider than the page, so the book is refused with exit 2.
 - A graded book has no greatest width. Its contents are as wide as the page, so a width of many billions runs out of memory, with exit 102 and no book.
-- A hint's "More" or "Steps" line is part of the hint when pages are filled, so a hint that runs on may leave just that line for its last page.
+- A hint's "More" or "Steps" line is part of the hint when pages are filled, so a hint that runs on may leave just that line under the heading on its last page.
 - A graded book needs 21 characters, and two lines more than a book of its most demanding level. A level with no puzzles makes no demand. A page that's too small is refused before any level can run out.

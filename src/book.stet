@@ -116,7 +116,7 @@ pub fn set_puzzles(request: Request) -> List<Puzzle> {
 }
 
 // Unlike a puzzle, a paragraph that's taller than the page may run on to the next.
-pub fn paragraph(lines: [Text], page: PageSize) -> List<Block> {
+fn paragraph(lines: [Text], page: PageSize) -> List<Block> {
   lines.chunks(page.height - margin_lines).map(chunk => copy chunk)
 }
 
@@ -129,8 +129,20 @@ pub fn instructions_section(page: PageSize, has_shortlists: Bool) -> Section {
   }
 }
 
-pub fn hint_lines(number: Int, hint: Str, width: Int) -> List<Text> {
-  wrap(heading(number), width) + wrap(hint, width)
+fn continued_heading(number: Int, width: Int) -> List<Text> {
+  wrap("{heading(number)}, continued", width)
+}
+
+// Puts a hint's lines under its puzzle's number. If they run on, each block but the last fills a
+// page, so each later one begins a page and gives the number again.
+pub fn hint_blocks(number: Int, lines: [Text], page: PageSize) -> List<Block> {
+  room = page.height - margin_lines
+  first = lines.first_items(room - 1)
+  var blocks: List<Block> = [[heading(number)] + first]
+  continued = continued_heading(number, page.width)
+  for chunk in lines[first.size..].chunks(room - continued.size) { blocks.push(continued + chunk) }
+
+  blocks
 }
 
 fn hint_section(
@@ -143,7 +155,7 @@ fn hint_section(
 
   var blocks = List<Block>()
   for at, puzzle in puzzles {
-    blocks += paragraph(hint_lines(at + 1, hint(puzzle), page.width), page)
+    blocks += hint_blocks(at + 1, wrap(hint(puzzle), page.width), page)
   }
 
   Section { title, blocks }

@@ -1,7 +1,6 @@
 // Makes a book that runs from easy to hard, with its contents and page references.
 import ./book {
-  answer_block, hint_lines, instructions_section, paragraph, question_block, solution_sections,
-  steps_title,
+  answer_block, hint_blocks, instructions_section, question_block, solution_sections, steps_title,
 }
 import ./graded_puzzles { GradedRequest, set_puzzles }
 import ./hints
@@ -9,6 +8,7 @@ import ./page_index { PageIndex, Part, PartStart, References, is_right }
 import ./pages {
   Block, Page, PageSize, Section, are_numbered, blocks_under, fits, lay_out, printed_under,
 }
+import ./prose { wrap }
 import ./puzzles { Puzzle, has_no_repeats }
 
 // A number that's too long makes the line too wide, and then no book is laid out.
@@ -37,9 +37,9 @@ fn small_hint_blocks(
   references: References,
   page: PageSize,
 ) -> List<Block> {
-  var lines = hint_lines(number, hints.small_hint(puzzle), page.width)
+  var lines = wrap(hints.small_hint(puzzle), page.width)
   lines.push("More: page {references.bigger_hint}")
-  paragraph(lines, page)
+  hint_blocks(number, lines, page)
 }
 
 fn bigger_hint_blocks(
@@ -48,9 +48,9 @@ fn bigger_hint_blocks(
   references: References,
   page: PageSize,
 ) -> List<Block> {
-  var lines = hint_lines(number, hints.bigger_hint(puzzle), page.width)
+  var lines = wrap(hints.bigger_hint(puzzle), page.width)
   lines.push("Steps: page {references.steps}")
-  paragraph(lines, page)
+  hint_blocks(number, lines, page)
 }
 
 // Says that each level has as many puzzles as were asked for. Each is whole in one block, with its

@@ -57,7 +57,14 @@ test "a puzzle leads to its answer, and from one hint to the next" {
 
   // The bigger hint runs from page 13 to page 15.
   expect printed[12].lines[3] == "Puzzle 3"
-  expect printed[14].lines[3..] == ["To start you off,", "D1 is 3.", "Steps: page 31", ""]
+  expect printed[14].lines[3..] == [
+    "Puzzle 3, continued",
+    "rest is arithmetic.",
+    "To start you off,",
+    "D1 is 3.",
+    "Steps: page 31",
+    "",
+  ]
 }
 
 test "How to play explains shortlists only if there are hard puzzles" {

@@ -220,7 +220,8 @@ test "the sample graded books come out exactly" with scenarios {
   with_tool(() => {
     outcome = run_command(sample.arguments)
     expect outcome.exit_code == 0
-    expect outcome.stdout.cut('\u{c}').0 == "Contents\nPage 1\n\n{sample.contents}\n\n"
+    expect outcome.stdout.cut('\u{c}').0
+      == "Contents\nPage {sample.first_page}\n\n{sample.contents}\n\n"
     expect codec.hex(sha256.sha256(outcome.stdout)) == sample.digest
   })
 }
@@ -311,10 +312,9 @@ test "a proofreader finds no fault in a long graded book" with scenarios {
 
 test "a hint that fills its page leaves its reference for the next" with scenarios {
   with_tool(() => {
-    text = run_command(
-      "--hard 1 --operations multiplication --width 21 --height 16 --seed -1999994"
-    ).stdout
-    expect text.contains("\n\nSteps: page")
+    text =
+      run_command("--hard 1 --operations multiplication --width 21 --height 16 --seed 4").stdout
+    expect text.contains("\n\nPuzzle 1, continued\nSteps: page")
     check_graded_book(text, width: 21, height: 16, easy: 0, medium: 0, hard: 1)
   })
 }
@@ -322,7 +322,8 @@ test "a hint that fills its page leaves its reference for the next" with scenari
 test "a reference that's left for the next page says which puzzle it's for" with scenarios {
   with_tool(() => {
     text = run_command("--hard 5 --width 21 --height 20 --seed -2000000").stdout
-    expect text.contains("\n\nPuzzle 2, continued\nSteps: page ")
+    expect text.contains("Page 16\n\nPuzzle 2, continued\nyou off, D2 is 4.\nSteps: page 35\n")
+    expect text.contains("Page 19\n\nPuzzle 3, continued\nSteps: page 54\n")
   })
 }
 

@@ -101,6 +101,7 @@ pub const books: List<Sample> = [
       B2 by last digits,
       then find
       B2 by size limits,
+      Puzzle 1, continued
       then A1 by carries,
       then D1 by carries,
       then
@@ -114,12 +115,13 @@ pub const books: List<Sample> = [
       then shortlist
       A3 by carries, then
       find
+      Puzzle 1, continued
       A3 by size limits.
       The rest is
       arithmetic. To start
       you off, B2 is 5.
       """,
-    digest: "c5c92a452f176dc2b5e2a970e61e70903913993008f26adabcbea7ab4fa2f72d",
+    digest: "c997c6f612cee64afa983344d66d06e5fb3ab313ea7e4a752452d85de19563e5",
   },
   // A medium book has no shortlists.
   Sample {
@@ -169,10 +171,63 @@ pub const books: List<Sample> = [
       """,
     digest: "cef9dacf1cac2fc284f5610d380a914fb8db96ce61460c59bf890485aa7118fa",
   },
+  // The heading wraps on each page that the bigger hint runs on to.
+  Sample {
+    arguments: "--difficulty hard --operations multiplication --count 1 --width 16 --height 14 --seed 199",
+    hints: """
+      Puzzle 1
+      Start with the
+      addition, and
+      think about
+      carries. That
+      gives only a
+      shortlist.
+      Puzzle 1
+      Shortlist
+      C1 by carries,
+      then find
+      E2 by carries,
+      then shortlist
+      B2 by size
+      limits, then A1
+      by size limits,
+      then find B2 by
+      Puzzle 1,
+      continued
+      size limits,
+      then
+      A1 by carries,
+      then shortlist
+      E1 by size
+      limits, then B1
+      by size limits,
+      then find E1 by
+      Puzzle 1,
+      continued
+      size limits,
+      then B1 by size
+      limits, then
+      shortlist B3 by
+      last digits,
+      then
+      C2 by carries,
+      then find
+      Puzzle 1,
+      continued
+      C1 by carries,
+      then
+      B3 by carries.
+      The rest is
+      arithmetic. To
+      start you off,
+      E2 is 3.
+      """,
+    digest: "ae2aed11525648ae13efdc2b75d953510b17a069f402c33823dadcdefea1e1a2",
+  },
 ]
 
 // The digest is the SHA-256 of the whole book.
-pub data GradedSample { arguments: Text, contents: Text, digest: Text }
+pub data GradedSample { arguments: Text, first_page: Int = 1, contents: Text, digest: Text }
 
 pub const graded_books: List<GradedSample> = [
   // It has all three levels.
@@ -229,7 +284,7 @@ pub const graded_books: List<GradedSample> = [
       Steps ............ 15
       Answers .......... 43
       """,
-    digest: "d5d61ac9871636c822963858d3744d9036d99ab7e518f21830d5248d721481ae",
+    digest: "2faead437cdaba3bc808c2d8bc948ccbd3f608fc664da2b82dceab5f76102704",
   },
   // Each puzzle has a page to itself.
   GradedSample {
@@ -300,6 +355,20 @@ pub const graded_books: List<GradedSample> = [
       Answers ............................. 22
       """,
     digest: "c53643061c4489dd10466d2a24d482fc3dd8a9e0767471a08ef733d664d5348c",
+  },
+  // One bigger hint leaves only its reference for the next page.
+  GradedSample {
+    arguments: "--hard 2 --width 21 --height 20 --seed 0 --first-page 90",
+    first_page: 90,
+    contents: """
+      How to play ...... 91
+      Hard puzzles ..... 94
+      Small hints ...... 96
+      Bigger hints ..... 97
+      Steps ........... 101
+      Answers ......... 126
+      """,
+    digest: "23782fd8702de4c73c267447100baba50e061bfd22352add98638bbce81ec372",
   },
 ]
 
