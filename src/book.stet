@@ -136,11 +136,31 @@ fn continued_heading(number: Int, width: Int) -> List<Text> {
 // Puts a hint's lines under its puzzle's number. If they run on, each block but the last fills a
 // page, so each later one begins a page and gives the number again.
 pub fn hint_blocks(number: Int, lines: [Text], page: PageSize) -> List<Block> {
+  claim result.size > 0 and result[0].first() == heading(number)
+  claim every at in 1..result.size {
+    continued = continued_heading(number, page.width)
+    result[at].size > continued.size and result[at][..continued.size] == continued
+  }
+
+  // No line is lost, and no block is too tall for the page.
+  spec skipped = continued_heading(number, page.width).size
+  claim result[0][1..] + result[1..].flat_map(block => block[skipped..]) == lines
+  claim every block in result { block.size <= page.height - margin_lines }
+
   room = page.height - margin_lines
   first = lines.first_items(room - 1)
   var blocks: List<Block> = [[heading(number)] + first]
   continued = continued_heading(number, page.width)
-  for chunk in lines[first.size..].chunks(room - continued.size) { blocks.push(continued + chunk) }
+  for chunk in lines[first.size..].chunks(room - continued.size) {
+    invariant blocks.size > 0 and blocks[0].size > 0
+    invariant every at in 1..blocks.size { blocks[at].size > skipped }
+    invariant blocks[0][1..]
+        + blocks[1..].flat_map(block => block[skipped..])
+        + _rest.remaining().flat_map(rest => rest)
+      == lines
+
+    blocks.push(continued + chunk)
+  }
 
   blocks
 }
