@@ -116,6 +116,27 @@ test "a proofreader finds no fault in a long book" with scenarios {
   })
 }
 
+// The page is small, so that hints run on under numbers of three digits too.
+test "a book's puzzles are numbered in order past 100" with scenarios {
+  set_time_limit(120s)
+  with_tool(() => {
+    options = "--operations multiplication --width 16 --height 13 --seed 1"
+    text = run_command("--difficulty medium --count 105 {options}").stdout
+    _ = proofreader.check_book(text, :medium, width: 16, height: 13, count: 105)
+    expect text.contains("\nPuzzle 100,\ncontinued\n")
+  })
+}
+
+test "a graded book's puzzles are numbered in order past 100" with scenarios {
+  set_time_limit(120s)
+  with_tool(() => {
+    options = "--operations multiplication --width 21 --height 16 --seed 1"
+    text = run_command("--easy 97 --medium 2 --hard 3 {options}").stdout
+    check_graded_book(text, width: 21, height: 16, easy: 97, medium: 2, hard: 3)
+    expect text.contains("\nPuzzle 102, continued\n")
+  })
+}
+
 test "another remainder, order or operation doesn't make a new sum" with scenarios {
   (seed, smaller, larger) = each((78, 40, 53), (84, 74, 89), (63, 57, 99))
   with_tool(() => {

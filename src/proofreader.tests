@@ -188,7 +188,9 @@ pub fn check_pages(pages: [Page], difficulties: [Difficulty]) -> List<Checked> {
 
   var checked = List<Checked>()
   for at, puzzle in puzzles {
-    moves = check_puzzle(puzzle, blocks_in(pages, "Steps for {at + 1}"), answers[at])
+    steps = blocks_in(pages, "Steps for {at + 1}")
+    expect steps[0] == ["Puzzle {at + 1}"]
+    moves = check_puzzle(puzzle, steps, answers[at])
     route_reader.follow(puzzle, bigger_hints[at], answers[at])
     check_small_hint(small_hints[at], moves)
     check_bigger_hint(bigger_hints[at], moves)
