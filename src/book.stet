@@ -49,10 +49,14 @@ fn sum_block(number: Int, form: Form, shown: [Digit?]) -> Block {
 }
 
 pub fn question_block(number: Int, puzzle: Puzzle) -> Block {
+  claim result.first() == "Puzzle {number}"
+
   sum_block(number, puzzle.form, puzzle.shown)
 }
 
 pub fn answer_block(number: Int, puzzle: Puzzle) -> Block {
+  claim result.first() == "Puzzle {number}"
+
   sum_block(number, puzzle.form, puzzle.answer.map(digit => some(digit)))
 }
 
@@ -129,28 +133,24 @@ pub fn instructions_section(page: PageSize, has_shortlists: Bool) -> Section {
   }
 }
 
-fn continued_heading(number: Int, width: Int) -> List<Text> {
-  wrap("{heading(number)}, continued", width)
-}
-
 // Puts a hint's lines under its puzzle's number. If they run on, each block but the last fills a
 // page, so each later one begins a page and gives the number again.
 pub fn hint_blocks(number: Int, lines: [Text], page: PageSize) -> List<Block> {
-  claim result.size > 0 and result[0].first() == heading(number)
+  spec later_heading = wrap("Puzzle {number}, continued", page.width)
+  spec skipped = later_heading.size
+  claim result.size > 0 and result[0].first() == "Puzzle {number}"
   claim every at in 1..result.size {
-    continued = continued_heading(number, page.width)
-    result[at].size > continued.size and result[at][..continued.size] == continued
+    result[at].size > skipped and result[at][..skipped] == later_heading
   }
 
   // No line is lost, and no block is too tall for the page.
-  spec skipped = continued_heading(number, page.width).size
   claim result[0][1..] + result[1..].flat_map(block => block[skipped..]) == lines
   claim every block in result { block.size <= page.height - margin_lines }
 
   room = page.height - margin_lines
   first = lines.first_items(room - 1)
   var blocks: List<Block> = [[heading(number)] + first]
-  continued = continued_heading(number, page.width)
+  continued = wrap("{heading(number)}, continued", page.width)
   for chunk in lines[first.size..].chunks(room - continued.size) {
     invariant blocks.size > 0 and blocks[0].size > 0
     invariant every at in 1..blocks.size { blocks[at].size > skipped }

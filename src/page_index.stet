@@ -47,7 +47,7 @@ spec fn begins_entry(pages: [Page], first_page: Int, page: Int, part: Part, numb
   at = page - first_page
   0 <= at < pages.size
     and pages[at].lines[0] == part.title(number)
-    and pages[at].lines.has(heading(number))
+    and pages[at].lines.has("Puzzle {number}")
 }
 
 // Says that a reader who turns to any page in the index finds what she's looking for.
