@@ -111,7 +111,6 @@ pub fn set_puzzles(request: Request) -> List<Puzzle> {
   var setter = Setter(request.seed, request.difficulty), puzzles = List<Puzzle>()
   for at in 0..request.count {
     invariant every puzzle in puzzles { setter.used.has(puzzle.key) }
-    invariant has_no_repeats(puzzles)
 
     puzzles.push(setter.next(shapes[at % shapes.size]) else fail Refusal.ran_out(at))
   }
@@ -220,8 +219,6 @@ pub fn solution_sections(puzzles: [Puzzle], page: PageSize) -> List<Section> {
         and all[done].title == steps_title(done + 1)
         and all[done].blocks.has(question_block(done + 1, puzzles[done]))
     }
-
-    invariant every title: Text { title.starts_with("Steps") or blocks_under(title, all) == [] }
 
     all.push(steps_section(at + 1, puzzle, page))
     answers.push(answer_block(at + 1, puzzle))

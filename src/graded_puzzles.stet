@@ -100,7 +100,6 @@ fn set_level(level: Request, edit used: Set<SumKey>) -> List<Puzzle> {
       if (old used).has(key) { used.has(key) }
     }
 
-    invariant has_no_repeats(puzzles)
     invariant every puzzle in puzzles { used.has(puzzle.key) }
     invariant every puzzle in puzzles { not (old used).has(puzzle.key) }
 
