@@ -48,6 +48,10 @@ A small page gets only the sizes of sum that fit it whatever their digits are, a
 | medium | up to 4 × 2 or 3 × 3 | 2 or 3 | carries or size limits too, and each step still fills a box |
 | hard | up to 4 × 3 | 2 or 3 | to keep shortlists of up to four digits for a box, too |
 
+No two puzzles in a book have the same two numbers. Those are the top number and the multiplier, or the divisor and the quotient, in either order, so 99 × 57 repeats both 57 × 99 and 5739 ÷ 99. Sharing one number is fine. An easy book runs out after about 5,000 puzzles, or about 3,400 if they're all divisions.
+
+A small or bigger hint that's taller than a page runs on, and each later page of it begins with its puzzle's number, as in "Puzzle 2, continued".
+
 The exit code is 1 if there aren't enough different puzzles, 2 for a wrong option or a page that's too small, and 3 if output was lost. A closed pipe, as with `| head`, ends the command with 141.
 
 ## Graded books
@@ -61,19 +65,21 @@ That book begins with these contents. A level with no puzzles would have no part
     How to play .......................... 2
     Easy puzzles ......................... 3
     Medium puzzles ....................... 4
-    Hard puzzles ......................... 5
-    Small hints .......................... 6
-    Bigger hints ......................... 7
-    Steps ................................ 9
-    Answers ............................. 25
+    Hard puzzles ......................... 6
+    Small hints .......................... 7
+    Bigger hints ......................... 9
+    Steps ............................... 11
+    Answers ............................. 27
 
-Each puzzle gives the pages of its small hint and its answer. The small hint ends with the page of the bigger hint, which ends with that of the steps.
+Each puzzle gives the pages of its small hint and its answer. The small hint ends with the page of the bigger hint, which ends with that of the steps. A hint that runs on is referred to by the page where it begins.
 
     Puzzle 3
-    Hint: page 6
-    Answer: page 26
+    Hint: page 7
+    Answer: page 28
 
-A level has the puzzles that `--difficulty` and `--count` give with the same seed, operations and width, on a page two lines shorter. One whose sum is in an easier level is replaced by the next unused one of the same operation. Within a level, those with fewer steps headed Last digits, Carries or Size limits come first, and on a tie those with fewer steps in all, so the operations needn't alternate. The puzzles are numbered through the whole book.
+Each level has a seed of its own, so that its puzzles are unrelated to the other levels'. Easy has the book's seed, medium that plus 1,000,000 and hard that plus 2,000,000, whichever levels the book has. Counting past the largest seed goes on from the smallest. The seed on standard error is the book's.
+
+A level has the puzzles that `--difficulty` and `--count` give with its seed and the same operations and width, on a page two lines shorter. One whose two numbers are those of a sum in an easier level is replaced by the next unused one of the same operation. Within a level, those with fewer steps headed Last digits, Carries or Size limits come first, and on a tie those with fewer steps in all, so the operations needn't alternate. The puzzles are numbered through the whole book.
 
 A graded book needs 21 characters, and two lines more than a book of its most demanding level. If a level runs out of puzzles, the message names it.
 
@@ -88,16 +94,18 @@ A graded book needs 21 characters, and two lines more than a book of its most de
 **Books**
 
 - A book has as many puzzles as were asked for, and so does each level's part of a graded book. The answers are in the same order as the puzzles. The choice of puzzles, their level and their order from easy to hard are only tested.
-- A graded book has no sum twice, though the code that tells whether two sums are the same is only tested. 93 × 97 and 97 × 93 count as different. That other books have no repeats is only tested.
+- No two puzzles in a book have the same two numbers, in either kind of book.
+- The headings of the puzzles and the answers are numbered from 1 in order, and the copy that goes with a puzzle's steps has the same heading.
+- Cutting a hint into pieces loses none of its lines, and each piece is headed with the number that the hint was given. No piece is split across pages. That each hint is given its own puzzle's number is only tested.
 - No puzzle or answer is split across pages, and nor is the copy of a puzzle that goes with its steps.
-- No page is too tall, and filling the pages loses, repeats and reorders nothing. A paragraph that's taller than a page is cut up first, which is only tested. Each line's width is checked on every run, and no book is printed if one is too wide.
+- No page is too tall, and filling the pages loses, repeats and reorders nothing. A step or a paragraph of How to play that's taller than a page is cut up first, which is only tested. Each line's width is checked on every run, and no book is printed if one is too wide.
 - The first page has the number that `--first-page` gives, and each later page has one more than the page before.
 - A graded book's page numbers are checked against its finished pages on every run, and no book is printed if they differ. It's proved that a number that passes is right: it names a part's first page, or the page with that puzzle's heading among the hints, steps or answers. Printing each number on the right line, and listing every part in Contents, is only tested.
 - Once a book is made, the command exits with 0 only if it has written every page, line for line, with a form feed between them.
 
 **What these proofs leave out**
 
-Turning a puzzle into text is only tested. That covers its drawing, with boxes in the puzzle and digits in the answer, and the number in its heading. It also covers the printed hints and steps: that they're all there, that they belong to that puzzle, and that their words and digits are right.
+Turning a puzzle into text is only tested. That covers its drawing, with boxes in the puzzle and digits in the answer, and the number in the title of its steps. It also covers the printed hints and steps: that they're all there, that they belong to that puzzle, and that their words and digits are right.
 
 It's also only tested that a reasonable request gets a book, and that the options other than `--first-page` are passed on as the editor gave them.
 
@@ -105,10 +113,10 @@ It's also only tested that a reasonable request gets a book, and that the option
 
 A separate proofreader reads generated books from their text, and checks:
 
-- **The puzzles.** It solves each by brute force, and checks its columns, its rows' letters and its page.
+- **The puzzles.** It solves each by brute force, and checks its columns, its rows' letters, its page and its number, in books of over 100. No two answers may have the same two numbers.
 - **The steps.** It follows them on its own copy of the puzzle. Every reason has to be true, and every conclusion has to follow from the step's reasons, the puzzle, the filled boxes and the shortlists that the step repeats. No list may name an item twice. A sentence that it can't read fails the test, so a new wording has to be taught to it.
-- **The hints.** The small hint points to its own puzzle's first step that takes thought, and says if that gives only a shortlist. The bigger hint lists the boxes that such steps shortlist or find, in order, and gives the digit of the first one found. The proofreader also solves each puzzle from that route, without the steps, and with only arithmetic and bringing down besides.
+- **The hints.** Every line is under its own puzzle's number on its page. The small hint points to its own puzzle's first step that takes thought, and says if that gives only a shortlist. The bigger hint lists the boxes that such steps shortlist or find, in order, and gives the digit of the first one found. The proofreader also solves each puzzle from that route, without the steps, and with only arithmetic and bringing down besides.
 - **The difficulty.** Each puzzle's size, techniques and shortlists match the table above, and a long book reaches each limit in it. A calculator alone can't fill its boxes.
 - **A graded book.** It turns to every page that the contents, the puzzles and the hints name. It checks the order of the parts and the puzzles, and makes all the checks above, with each puzzle at its part's level.
 
-Other tests check the options and their defaults, the exit codes and the operations, and that `--first-page` changes nothing but the page numbers. They also check that the level below can't solve a puzzle, even with a calculator, and that the setter stops only when no further digit can be hidden, and repeats no sum. A graded book's choice of puzzles is compared with a plain model of its rules.
+Other tests check the options and their defaults, the exit codes and the operations, and that `--first-page` changes nothing but the page numbers. They also check that the level below can't solve a puzzle, even with a calculator, and that the setter stops only when no further digit can be hidden, and that passing over a repeat changes no puzzle before it. A graded book's choice of puzzles is compared with a plain model of its rules, and its levels give each other away no more often than by chance. A script checks every puzzle's number in books of over 1,000.
