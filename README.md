@@ -48,7 +48,7 @@ A small page gets only the sizes of sum that fit it whatever their digits are, a
 | medium | up to 4 × 2 or 3 × 3 | 2 or 3 | carries or size limits too, and each step still fills a box |
 | hard | up to 4 × 3 | 2 or 3 | to keep shortlists of up to four digits for a box, too |
 
-No two puzzles in a book have the same two numbers. Those are the top number and the multiplier, or the divisor and the quotient, in either order, so 99 × 57 repeats both 57 × 99 and 5739 ÷ 99. Sharing one number is fine. An easy book runs out after about 5,000 puzzles, or about 3,400 if they're all divisions.
+No two puzzles in a book have the same two numbers. Those are the top number and the multiplier, or the divisor and the quotient, in either order, so 99 × 57 repeats both 57 × 99 and 5739 ÷ 99. Sharing one number is fine. An easy book runs out after about 5,400 puzzles with both operations, 3,400 divisions or 53,000 multiplications.
 
 A small or bigger hint that's taller than a page runs on, and each later page of it begins with its puzzle's number, as in "Puzzle 2, continued".
 
