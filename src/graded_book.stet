@@ -1,5 +1,5 @@
 // Makes a book that runs from easy to hard, with its contents and page references.
-import ./book {
+import ./blocks {
   answer_block, hint_blocks, instructions_section, question_block, solution_sections, steps_title,
 }
 import ./graded_puzzles { GradedRequest, set_puzzles }

@@ -1,8 +1,8 @@
 // Chooses a graded book's puzzles, and puts them in order from the easiest to the hardest.
-import ./book { Refusal, Request }
 import ./difficulty { Difficulty }
 import ./hints { needs_thought }
 import ./pages { PageSize }
+import ./plain_book { Refusal, Request }
 import ./puzzles { Puzzle, SumKey, has_no_repeats }
 import ./setter { Setter }
 import ./sums { Operation }

@@ -21,7 +21,7 @@ fn is_among(sums: [Text], sum: Text) -> Bool {
 
 // The owner's rules for a level, a sentence at a time. `easier` has the sums of the levels before.
 fn model_level(plain: Request, easier: [Text]) -> List<Text> {
-  longer = book.set_puzzles(Request { ..plain, count: 2 * plain.count + 20 })
+  longer = plain_book.set_puzzles(Request { ..plain, count: 2 * plain.count + 20 })
   sums = longer.map(worked)
   var chosen = List.filled_by(plain.count, at => Int(at))
   for at in 0..plain.count {
@@ -53,22 +53,22 @@ fn seed_after(seed: Int, steps: Size) -> Int {
   Int.min_value() + (steps - (Int.max_value() - seed) - 1)
 }
 
-fn plain_book(wanted: GradedRequest, difficulty: Difficulty, count: Int) -> Request {
+fn plain_request(wanted: GradedRequest, difficulty: Difficulty, count: Int) -> Request {
   page = PageSize { width: wanted.page.width, height: wanted.page.height - 2 }
   seed = seed_after(wanted.seed, Int(difficulty) * 1_000_000)
   Request { page, operations: wanted.operations, difficulty, count, seed }
 }
 
 fn model(wanted: GradedRequest) -> List<Text> {
-  easy = model_level(plain_book(wanted, :easy, wanted.easy), [])
-  medium = model_level(plain_book(wanted, :medium, wanted.medium), easy)
-  easy + medium + model_level(plain_book(wanted, :hard, wanted.hard), easy + medium)
+  easy = model_level(plain_request(wanted, :easy, wanted.easy), [])
+  medium = model_level(plain_request(wanted, :medium, wanted.medium), easy)
+  easy + medium + model_level(plain_request(wanted, :hard, wanted.hard), easy + medium)
 }
 
 test "a medium puzzle on an easy puzzle's sum is replaced" {
   wanted = GradedRequest { ..request, seed: each(3690, 15_927) }
-  repeat = worked(book.set_puzzles(plain_book(wanted, :medium, 4))[1])
-  expect is_among(book.set_puzzles(plain_book(wanted, :easy, 4)).map(worked), repeat)
+  repeat = worked(plain_book.set_puzzles(plain_request(wanted, :medium, 4))[1])
+  expect is_among(plain_book.set_puzzles(plain_request(wanted, :easy, 4)).map(worked), repeat)
 
   sums = set_puzzles(wanted).map(worked)
   expect sums.count(sum => is_among([repeat], sum)) == 1
@@ -79,7 +79,7 @@ test "a hard puzzle on a medium puzzle's sum is replaced" {
   page = PageSize { width: 24, height: 21 }
   wanted = GradedRequest { page, operations: [:division], easy: 6, medium: 9, hard: 6, seed: 198 }
   sums = set_puzzles(wanted).map(worked)
-  plain = book.set_puzzles(plain_book(wanted, :hard, 6)).map(worked)
+  plain = plain_book.set_puzzles(plain_request(wanted, :hard, 6)).map(worked)
   expect plain.count(sum => is_among(sums[6..15], sum)) == 1
   expect sums == model(wanted)
 }
@@ -128,14 +128,14 @@ test "one level gives another away no more often than by chance" {
 test "a level has only the sums that fit a page two lines shorter" {
   page = PageSize { width: 40, height: each(17..=20) }
   wanted = GradedRequest { ..request, page, easy: 0, medium: 10 }
-  expect set_puzzles(wanted).map(worked) == model_level(plain_book(wanted, :medium, 10), [])
+  expect set_puzzles(wanted).map(worked) == model_level(plain_request(wanted, :medium, 10), [])
 }
 
 // Real repeats are rare, so this tries every choice of them among a level's first seven sums.
 test "each repeat gets the next unused sum of its operation" {
   set_time_limit(120s)
-  level = plain_book(request, :easy, each(3, 4))
-  first = book.set_puzzles(Request { ..level, count: 7 })
+  level = plain_request(request, :easy, each(3, 4))
+  first = plain_book.set_puzzles(Request { ..level, count: 7 })
   repeats = first.filter(_ => each(false, true))
   var used = Set.of(repeats.map(puzzle => puzzle.key))
   expect set_level(level, edit used).map(worked) == model_level(level, repeats.map(worked))

@@ -1,11 +1,11 @@
 // The command: reads the editor's choices, and prints the book with a form feed between its pages.
 import cli
 import io
-import ./book { Refusal, Request }
 import ./difficulty { Difficulty }
 import ./graded_book
 import ./graded_puzzles { Count, GradedRequest, LevelRanOut }
 import ./pages { Misfit, Page, PageSize, are_numbered }
+import ./plain_book { Refusal, Request }
 import ./sums { Operation }
 
 const form_feed = "\u{c}"
@@ -114,12 +114,12 @@ fn print_pages(printed: [Page]) {
 fn main() -> u8 {
   // Only the pages that were made are printed, and the command succeeds only if they all were.
   claim before print_pages(printed) {
-    (any book.make(_) returned made { made == printed })
+    (any plain_book.make(_) returned made { made == printed })
       or any graded_book.make(_) returned made { made == printed }
   }
 
   claim if result == 0 {
-    after book.make(_) returned _ { print_pages returned _ }
+    after plain_book.make(_) returned _ { print_pages returned _ }
   }
 
   claim if result == 0 {
@@ -142,7 +142,7 @@ fn main() -> u8 {
     if options.is_graded() {
       graded_book.make(options.graded_request(seed))
     } else {
-      book.make(options.request(seed))
+      plain_book.make(options.request(seed))
     }
   } catch e {
     return match e {

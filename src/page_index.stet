@@ -1,5 +1,5 @@
 // Finds where a graded book's parts, hints, steps and answers begin, by reading its pages.
-import ./book { heading, steps_title }
+import ./blocks { heading, steps_title }
 import ./pages { Page }
 
 // The parts that Contents lists, in order.

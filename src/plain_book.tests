@@ -1,4 +1,5 @@
 import ./proofreader { two_numbers }
+import ./blocks
 
 const request = Request {
   page: PageSize { width: 40, height: 30 },
@@ -44,7 +45,7 @@ test "the operations take turns" {
 test "no two puzzles in a long book have the same two numbers" {
   set_time_limit(120s)
   puzzles = set_puzzles(Request { ..request, count: 250, seed: each(0..4) })
-  pairs = puzzles.map(puzzle => two_numbers(answer_block(1, puzzle)[2..]))
+  pairs = puzzles.map(puzzle => two_numbers(blocks.answer_block(1, puzzle)[2..]))
   expect Set.of(pairs).size == 250
 }
 
@@ -53,15 +54,6 @@ test "a narrow page gets the sums that fit it" {
   narrow = Request { ..wide, page: PageSize { width: 19, height: 30 } }
   expect set_puzzles(wide).any(puzzle => puzzle.form.rows[2].number.size == 5)
   expect set_puzzles(narrow).all(puzzle => puzzle.form.rows[2].number.size <= 4)
-}
-
-test "a hint that exactly fills a page has one heading, and a longer one has one for each page" {
-  page = PageSize { width: 19, height: 7 }
-  expect hint_blocks(2, ["a", "b"], page) == [["Puzzle 2", "a", "b"]]
-  expect hint_blocks(2, ["a", "b", "c", "d"], page)
-    == [["Puzzle 2", "a", "b"], ["Puzzle 2, continued", "c", "d"]]
-  expect hint_blocks(10, ["a", "b", "c", "d"], page)
-    == [["Puzzle 10", "a", "b"], ["Puzzle 10,", "continued", "c"], ["Puzzle 10,", "continued", "d"]]
 }
 
 test "the page that a refusal asks for is the smallest that works" {
