@@ -2,7 +2,7 @@
 import ./blocks {
   answer_block, hint_blocks, instructions_section, question_block, solution_sections, steps_title,
 }
-import ./graded_puzzles { GradedRequest, set_puzzles }
+import ./graded_puzzles { Counts, set_puzzles }
 import ./hints
 import ./page_index { PageIndex, Part, PartStart, References, is_right }
 import ./pages {
@@ -10,6 +10,7 @@ import ./pages {
 }
 import ./prose { wrap }
 import ./puzzles { Puzzle, has_no_repeats }
+import ./requests { Request }
 
 // A number that's too long makes the line too wide, and then no book is laid out.
 fn contents_line(start: PartStart, width: Int) -> Text {
@@ -55,20 +56,15 @@ fn bigger_hint_blocks(
 
 // Says that each level has as many puzzles as were asked for. Each is whole in one block, with its
 // own references, and so are its answer and the copy that goes with its steps.
-spec fn has_puzzles(
-  all: [Section],
-  request: GradedRequest,
-  puzzles: [Puzzle],
-  index: PageIndex,
-) -> Bool {
+spec fn has_puzzles(all: [Section], counts: Counts, puzzles: [Puzzle], index: PageIndex) -> Bool {
   easy = blocks_under("Easy puzzles", all)
   medium = blocks_under("Medium puzzles", all)
   hard = blocks_under("Hard puzzles", all)
   answers = blocks_under("Answers", all)
   questions = easy + medium + hard
-  easy.size == request.easy
-    and medium.size == request.medium
-    and hard.size == request.hard
+  easy.size == counts.easy
+    and medium.size == counts.medium
+    and hard.size == counts.hard
     and questions.size == puzzles.size
     and answers.size == puzzles.size
     and index.puzzles.size == puzzles.size
@@ -79,13 +75,12 @@ spec fn has_puzzles(
     }
 }
 
-fn sections(request: GradedRequest, puzzles: [Puzzle], index: PageIndex) -> List<Section> {
-  require puzzles.size == request.easy + request.medium + request.hard,
+fn sections(puzzles: [Puzzle], counts: Counts, index: PageIndex, page: PageSize) -> List<Section> {
+  require puzzles.size == counts.easy + counts.medium + counts.hard,
     index.puzzles.size == puzzles.size
-  claim has_puzzles(result, request, puzzles, index)
-  claim blocks_under("Contents", result) == [contents(index, request.page.width)]
+  claim has_puzzles(result, counts, puzzles, index)
+  claim blocks_under("Contents", result) == [contents(index, page.width)]
 
-  page = request.page
   var questions = List<Block>(), small_hints = List<Block>(), bigger_hints = List<Block>()
   for at, puzzle in puzzles {
     invariant questions.size == at
@@ -100,12 +95,12 @@ fn sections(request: GradedRequest, puzzles: [Puzzle], index: PageIndex) -> List
   }
 
   // A level with no puzzles gets no pages.
-  first_hard = request.easy + request.medium
+  first_hard = counts.easy + counts.medium
   var all: List<Section> = [
     Section { title: "Contents", blocks: [contents(index, page.width)] },
-    instructions_section(page, has_shortlists: request.hard > 0),
-    Section { title: Part.easy.caption, blocks: questions[..request.easy] },
-    Section { title: Part.medium.caption, blocks: questions[request.easy..first_hard] },
+    instructions_section(page, has_shortlists: counts.hard > 0),
+    Section { title: Part.easy.caption, blocks: questions[..counts.easy] },
+    Section { title: Part.medium.caption, blocks: questions[counts.easy..first_hard] },
     Section { title: Part.hard.caption, blocks: questions[first_hard..] },
     Section { title: Part.small_hints.caption, blocks: small_hints },
     Section { title: Part.bigger_hints.caption, blocks: bigger_hints },
@@ -130,30 +125,29 @@ proof fn pages_show_sections(printed: [Page]) {
   }
 }
 
-pub fn make(request: GradedRequest) -> List<Page> {
+pub fn make(request: Request, counts: Counts, first_page: Int = 1) -> List<Page> {
   claim if succeeds {
-    are_numbered(result, request.first_page) and every page in result { fits(page, request.page) }
+    are_numbered(result, first_page) and every page in result { fits(page, request.page) }
   }
 
   // No sum appears twice, and the contents and the puzzles give the right page numbers.
   claim if succeeds {
     any puzzles: [Puzzle], index: PageIndex {
       has_no_repeats(puzzles)
-        and is_right(index, result, request.first_page)
-        and has_puzzles(result.map(page => page.shows), request, puzzles, index)
+        and is_right(index, result, first_page)
+        and has_puzzles(result.map(page => page.shows), counts, puzzles, index)
         and printed_under("Contents", result) == [contents(index, request.page.width)]
     }
   }
 
-  puzzles = set_puzzles(request)
-  first_page = request.first_page
+  puzzles = set_puzzles(request, counts)
 
   // Contents takes one page and a reference takes one line, whatever their numbers are. So a draft
   // without the numbers has everything on the same page as the book does.
-  draft =
-    lay_out(sections(request, puzzles, PageIndex.blank(puzzles.size)), request.page, first_page)
+  blank = PageIndex.blank(puzzles.size)
+  draft = lay_out(sections(puzzles, counts, blank, request.page), request.page, first_page)
   index = PageIndex.of(draft, first_page, puzzles.size)
-  printed = lay_out(sections(request, puzzles, index), request.page, first_page)
+  printed = lay_out(sections(puzzles, counts, index, request.page), request.page, first_page)
   if PageIndex.of(printed, first_page, puzzles.size) != index {
     panic("page numbers don't move anything")
   }

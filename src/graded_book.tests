@@ -1,14 +1,14 @@
-const request = GradedRequest {
+const request = Request {
   page: PageSize { width: 21, height: 20 },
   operations: [:multiplication, :division],
-  easy: 1,
-  medium: 0,
-  hard: 2,
   seed: -1_999_998,
 }
 
+const easy_and_hard = Counts { easy: 1, medium: 0, hard: 2 }
+const easy_and_medium = Counts { easy: 1, medium: 1, hard: 0 }
+
 test "the contents list the parts that the book has" {
-  expect make(request)[0].lines.join("\n").trim() == """
+  expect make(request, easy_and_hard)[0].lines.join("\n").trim() == """
     Contents
     Page 1
 
@@ -32,7 +32,7 @@ test "a long page number takes the place of dots, and is never cut" {
 }
 
 test "the contents give the pages' own numbers, wherever they begin" {
-  printed = make(GradedRequest { ..request, medium: 1, hard: 0, first_page: 9999 })
+  printed = make(request, easy_and_medium, first_page: 9999)
   expect printed[0].lines[..6] == [
     "Contents",
     "Page 9999",
@@ -45,13 +45,12 @@ test "the contents give the pages' own numbers, wherever they begin" {
 }
 
 test "a book is refused if a line of its contents would be too wide" {
-  wanted = GradedRequest { ..request, medium: 1, hard: 0, first_page: 99_995 }
-  expect make(wanted)[0].lines.has("Medium puzzles  99999")
-  expect make(GradedRequest { ..wanted, first_page: 99_996 }) fails :too_wide
+  expect make(request, easy_and_medium, first_page: 99_995)[0].lines.has("Medium puzzles  99999")
+  expect make(request, easy_and_medium, first_page: 99_996) fails :too_wide
 }
 
 test "a puzzle leads to its answer, and from one hint to the next" {
-  printed = make(request)
+  printed = make(request, easy_and_hard)
   expect printed[6].lines[3..7] == ["Puzzle 3", "Hint: page 9", "Answer: page 56", ""]
   expect printed[8].lines.last_items(2) == ["More: page 13", ""]
 
@@ -69,6 +68,6 @@ test "a puzzle leads to its answer, and from one hint to the next" {
 
 test "How to play explains shortlists only if there are hard puzzles" {
   hard = each(0, 1)
-  printed = make(GradedRequest { ..request, medium: 1, hard })
+  printed = make(request, Counts { ..easy_and_medium, hard })
   expect printed.any(page => page.lines.has("A shortlist is the")) == (hard > 0)
 }

@@ -2,25 +2,22 @@
 import ./difficulty { Difficulty }
 import ./hints { needs_thought }
 import ./pages { PageSize }
-import ./plain_book { Refusal, Request }
 import ./puzzles { Puzzle, SumKey, has_no_repeats }
+import ./requests { Refusal, Request }
 import ./setter { Setter }
-import ./sums { Operation }
 
 pub type Count = Int where it >= 0
 
-// What the editor asks for, with how many puzzles she wants of each level.
-pub data GradedRequest {
-  page: PageSize,
-  operations: List<Operation>,
-  easy: Count,
-  medium: Count,
-  hard: Count,
-  seed: Int,
-  first_page: Int = 1,
-} where operations.size > 0
+// How many puzzles the editor wants of each level.
+pub data Counts { easy: Count, medium: Count, hard: Count }
 
-pub data LevelRanOut { difficulty: Difficulty, found: Int }
+fn Counts.at(self, difficulty: Difficulty) -> Count {
+  match difficulty {
+    :easy => @easy
+    :medium => @medium
+    :hard => @hard
+  }
+}
 
 const min_width = 21
 
@@ -34,28 +31,21 @@ table seed_offset(difficulty: Difficulty) -> Int {
   :hard   => 2_000_000
 }
 
-// Returns the book of one difficulty that a level takes its puzzles from.
-fn GradedRequest.level(self, difficulty: Difficulty) -> Request {
+// Returns the request for the plain book that has a level's puzzles.
+fn level_request(request: Request, difficulty: Difficulty) -> Request {
   Request {
-    page: PageSize { ..@page, height: @page.height - reference_lines },
-    operations: @operations,
-    difficulty,
-    count: match difficulty {
-      :easy => @easy
-      :medium => @medium
-      :hard => @hard
-    },
-    seed: @seed +% seed_offset(difficulty),
+    ..request,
+    page: PageSize { ..request.page, height: request.page.height - reference_lines },
+    seed: request.seed +% seed_offset(difficulty),
   }
 }
 
-fn GradedRequest.smallest_page(self) -> PageSize {
+fn smallest_page(request: Request, counts: Counts) -> PageSize {
   var page = PageSize { width: min_width, height: 0 }
   for difficulty in Difficulty.all {
-    level = @level(difficulty)
-    if level.count == 0 { continue }
+    if counts.at(difficulty) == 0 { continue }
 
-    needed = level.smallest_page()
+    needed = request.smallest_page(difficulty)
     page.width = max(page.width, needed.width)
     page.height = max(page.height, needed.height + reference_lines)
   }
@@ -73,16 +63,18 @@ proof fn order_makes_no_repeats(before: [Puzzle], after: [Puzzle]) {
 }
 
 // Counts the puzzles that a book has of the operation with this turn.
-fn share(level: Request, turn: Size) -> Int {
-  turns = level.operations.size
-  level.count / turns + if turn < level.count % turns { 1 } else { 0 }
+fn share(count: Count, turn: Size, turns: Size) -> Int {
+  count / turns + if turn < count % turns { 1 } else { 0 }
 }
 
 // Sets a level's puzzles on sums that aren't yet `used`, and sorts them.
-fn set_level(level: Request, edit used: Set<SumKey>) -> List<Puzzle> {
-  claim if succeeds {
-    result.size == max(level.count, 0) and has_no_repeats(result)
-  }
+fn set_level(
+  request: Request,
+  difficulty: Difficulty,
+  count: Count,
+  edit used: Set<SumKey>,
+) -> List<Puzzle> {
+  claim if succeeds { result.size == count and has_no_repeats(result) }
 
   claim if succeeds {
     every puzzle in result { used.has(puzzle.key) and not (old used).has(puzzle.key) }
@@ -92,10 +84,11 @@ fn set_level(level: Request, edit used: Set<SumKey>) -> List<Puzzle> {
     if (old used).has(key) { used.has(key) }
   }
 
-  shapes = level.operations.map(operation => level.shapes(operation))
-  var wanted = List.filled_by(shapes.size, turn => share(level, turn))
-  var setter = Setter(level.seed, level.difficulty), puzzles = List<Puzzle>(), turn = 0
-  while puzzles.size < level.count {
+  level = level_request(request, difficulty)
+  shapes = level.shapes(difficulty)
+  var wanted = List.filled_by(shapes.size, turn => share(count, turn, shapes.size))
+  var setter = Setter(level.seed, difficulty), puzzles = List<Puzzle>(), turn = 0
+  while puzzles.size < count {
     invariant every key: SumKey {
       if (old used).has(key) { used.has(key) }
     }
@@ -104,8 +97,7 @@ fn set_level(level: Request, edit used: Set<SumKey>) -> List<Puzzle> {
     invariant every puzzle in puzzles { not (old used).has(puzzle.key) }
 
     // An operation that has its share still takes its turn, as it would with a larger count.
-    puzzle = setter.next(shapes[turn])
-      else fail LevelRanOut { difficulty: level.difficulty, found: puzzles.size }
+    puzzle = setter.next(shapes[turn]) else fail Refusal.ran_out(difficulty, puzzles.size)
     if wanted[turn] > 0 and not used.has(puzzle.key) {
       wanted[turn] -= 1
       used.add(puzzle.key)
@@ -124,18 +116,18 @@ fn set_level(level: Request, edit used: Set<SumKey>) -> List<Puzzle> {
 }
 
 // Returns the easy puzzles, then the medium ones and then the hard ones.
-pub fn set_puzzles(request: GradedRequest) -> List<Puzzle> {
-  claim if succeeds { result.size == request.easy + request.medium + request.hard }
+pub fn set_puzzles(request: Request, counts: Counts) -> List<Puzzle> {
+  claim if succeeds { result.size == counts.easy + counts.medium + counts.hard }
   claim if succeeds { has_no_repeats(result) }
 
-  needed = request.smallest_page()
+  needed = smallest_page(request, counts)
   if request.page.width < needed.width or request.page.height < needed.height {
     fail Refusal.page_too_small(needed)
   }
 
   var used = Set<SumKey>()
-  easy = set_level(request.level(:easy), edit used)
-  medium = set_level(request.level(:medium), edit used)
-  hard = set_level(request.level(:hard), edit used)
+  easy = set_level(request, :easy, counts.easy, edit used)
+  medium = set_level(request, :medium, counts.medium, edit used)
+  hard = set_level(request, :hard, counts.hard, edit used)
   easy + medium + hard
 }

@@ -1,12 +1,11 @@
 import ./drawing
+import ./plain_book
 import ./proofreader { two_numbers }
+import ./sums { Operation }
 
-const request = GradedRequest {
+const request = Request {
   page: PageSize { width: 40, height: 30 },
   operations: [:multiplication, :division],
-  easy: 4,
-  medium: 4,
-  hard: 0,
   seed: 306,
 }
 
@@ -19,14 +18,27 @@ fn is_among(sums: [Text], sum: Text) -> Bool {
   sums.any(other => two_numbers(other.lines().map(line => copy line)) == numbers)
 }
 
+// Counting past the largest seed goes on from the smallest.
+fn seed_after(seed: Int, steps: Size) -> Int {
+  if seed <= Int.max_value() - steps { return seed + steps }
+  Int.min_value() + (steps - (Int.max_value() - seed) - 1)
+}
+
+// Returns the puzzles of the plain book that the owner's rules give a level.
+fn plain_puzzles(wanted: Request, difficulty: Difficulty, count: Int) -> List<Puzzle> {
+  page = PageSize { width: wanted.page.width, height: wanted.page.height - 2 }
+  seed = seed_after(wanted.seed, Int(difficulty) * 1_000_000)
+  plain_book.set_puzzles(Request { page, operations: wanted.operations, seed }, difficulty, count)
+}
+
 // The owner's rules for a level, a sentence at a time. `easier` has the sums of the levels before.
-fn model_level(plain: Request, easier: [Text]) -> List<Text> {
-  longer = plain_book.set_puzzles(Request { ..plain, count: 2 * plain.count + 20 })
+fn model_level(wanted: Request, difficulty: Difficulty, count: Int, easier: [Text]) -> List<Text> {
+  longer = plain_puzzles(wanted, difficulty, 2 * count + 20)
   sums = longer.map(worked)
-  var chosen = List.filled_by(plain.count, at => Int(at))
-  for at in 0..plain.count {
+  var chosen = List.filled_by(count, at => Int(at))
+  for at in 0..count {
     if not is_among(easier, sums[at]) { continue }
-    var next = plain.count
+    var next = count
     while longer[next].form.operation != longer[at].form.operation
         or is_among(easier, sums[next])
         or chosen.has(next) {
@@ -47,53 +59,44 @@ fn model_level(plain: Request, easier: [Text]) -> List<Text> {
   ranks.sorted().map(rank => sums[rank.2])
 }
 
-// Counting past the largest seed goes on from the smallest.
-fn seed_after(seed: Int, steps: Size) -> Int {
-  if seed <= Int.max_value() - steps { return seed + steps }
-  Int.min_value() + (steps - (Int.max_value() - seed) - 1)
-}
-
-fn plain_request(wanted: GradedRequest, difficulty: Difficulty, count: Int) -> Request {
-  page = PageSize { width: wanted.page.width, height: wanted.page.height - 2 }
-  seed = seed_after(wanted.seed, Int(difficulty) * 1_000_000)
-  Request { page, operations: wanted.operations, difficulty, count, seed }
-}
-
-fn model(wanted: GradedRequest) -> List<Text> {
-  easy = model_level(plain_request(wanted, :easy, wanted.easy), [])
-  medium = model_level(plain_request(wanted, :medium, wanted.medium), easy)
-  easy + medium + model_level(plain_request(wanted, :hard, wanted.hard), easy + medium)
+fn model(wanted: Request, counts: Counts) -> List<Text> {
+  easy = model_level(wanted, :easy, counts.easy, [])
+  medium = model_level(wanted, :medium, counts.medium, easy)
+  easy + medium + model_level(wanted, :hard, counts.hard, easy + medium)
 }
 
 test "a medium puzzle on an easy puzzle's sum is replaced" {
-  wanted = GradedRequest { ..request, seed: each(3690, 15_927) }
-  repeat = worked(plain_book.set_puzzles(plain_request(wanted, :medium, 4))[1])
-  expect is_among(plain_book.set_puzzles(plain_request(wanted, :easy, 4)).map(worked), repeat)
+  wanted = Request { ..request, seed: each(3690, 15_927) }
+  repeat = worked(plain_puzzles(wanted, :medium, 4)[1])
+  expect is_among(plain_puzzles(wanted, :easy, 4).map(worked), repeat)
 
-  sums = set_puzzles(wanted).map(worked)
+  counts = Counts { easy: 4, medium: 4, hard: 0 }
+  sums = set_puzzles(wanted, counts).map(worked)
   expect sums.count(sum => is_among([repeat], sum)) == 1
-  expect sums == model(wanted)
+  expect sums == model(wanted, counts)
 }
 
 test "a hard puzzle on a medium puzzle's sum is replaced" {
-  page = PageSize { width: 24, height: 21 }
-  wanted = GradedRequest { page, operations: [:division], easy: 6, medium: 9, hard: 6, seed: 198 }
-  sums = set_puzzles(wanted).map(worked)
-  plain = plain_book.set_puzzles(plain_request(wanted, :hard, 6)).map(worked)
+  wanted = Request { page: PageSize { width: 24, height: 21 }, operations: [:division], seed: 198 }
+  counts = Counts { easy: 6, medium: 9, hard: 6 }
+  sums = set_puzzles(wanted, counts).map(worked)
+  plain = plain_puzzles(wanted, :hard, 6).map(worked)
   expect plain.count(sum => is_among(sums[6..15], sum)) == 1
-  expect sums == model(wanted)
+  expect sums == model(wanted, counts)
 }
 
 test "each level has a plain book's puzzles, in order of effort" {
-  wanted = GradedRequest { ..request, easy: 15, medium: each(0, 7), hard: 3, seed: each(0..3) }
-  expect set_puzzles(wanted).map(worked) == model(wanted)
+  counts = Counts { easy: 15, medium: each(0, 7), hard: 3 }
+  wanted = Request { ..request, seed: each(0..3) }
+  expect set_puzzles(wanted, counts).map(worked) == model(wanted, counts)
 }
 
 test "every seed gives each level its own, whichever levels the book has" {
   set_time_limit(120s)
   seed = Int.max_value() - each(0, 999_999, 1_000_000, 1_999_999, 2_000_000)
-  wanted = GradedRequest { ..request, easy: 0, medium: each(0, 1), hard: 1, seed }
-  expect set_puzzles(wanted).map(worked) == model(wanted)
+  wanted = Request { ..request, seed }
+  counts = Counts { easy: 0, medium: each(0, 1), hard: 1 }
+  expect set_puzzles(wanted, counts).map(worked) == model(wanted, counts)
 }
 
 fn row_values(puzzle: Puzzle) -> Set<Int> {
@@ -111,8 +114,8 @@ fn has_giveaway(puzzles: [Puzzle]) -> Bool {
 }
 
 test "the first easy puzzle doesn't give away the first medium one" {
-  wanted = GradedRequest { ..request, easy: 2, medium: 2, hard: 1, seed: 7 }
-  expect not has_giveaway(set_puzzles(wanted))
+  counts = Counts { easy: 2, medium: 2, hard: 1 }
+  expect not has_giveaway(set_puzzles(Request { ..request, seed: 7 }, counts))
 }
 
 // Unrelated puzzles have that much in common in a few books out of a thousand.
@@ -120,25 +123,27 @@ test "one level gives another away no more often than by chance" {
   set_time_limit(120s)
   operation = each(Operation.all)
   first_seed = each(0, Int.min_value(), Int.max_value() - 19)
-  wanted = GradedRequest { ..request, operations: [operation], easy: 1, medium: 1, hard: 1 }
-  books = List.filled_by(20, at => set_puzzles(GradedRequest { ..wanted, seed: first_seed + at }))
+  wanted = Request { ..request, operations: [operation] }
+  counts = Counts { easy: 1, medium: 1, hard: 1 }
+  books = List.filled_by(20, at => set_puzzles(Request { ..wanted, seed: first_seed + at }, counts))
   expect books.count(puzzles => has_giveaway(puzzles)) <= 1
 }
 
 test "a level has only the sums that fit a page two lines shorter" {
   page = PageSize { width: 40, height: each(17..=20) }
-  wanted = GradedRequest { ..request, page, easy: 0, medium: 10 }
-  expect set_puzzles(wanted).map(worked) == model_level(plain_request(wanted, :medium, 10), [])
+  wanted = Request { ..request, page }
+  counts = Counts { easy: 0, medium: 10, hard: 0 }
+  expect set_puzzles(wanted, counts).map(worked) == model_level(wanted, :medium, 10, [])
 }
 
 // Real repeats are rare, so this tries every choice of them among a level's first seven sums.
 test "each repeat gets the next unused sum of its operation" {
   set_time_limit(120s)
-  level = plain_request(request, :easy, each(3, 4))
-  first = plain_book.set_puzzles(Request { ..level, count: 7 })
-  repeats = first.filter(_ => each(false, true))
+  count = each(3, 4)
+  repeats = plain_puzzles(request, :easy, 7).filter(_ => each(false, true))
   var used = Set.of(repeats.map(puzzle => puzzle.key))
-  expect set_level(level, edit used).map(worked) == model_level(level, repeats.map(worked))
+  expect set_level(request, :easy, count, edit used).map(worked)
+    == model_level(request, :easy, count, repeats.map(worked))
 }
 
 test "a graded book needs 21 characters, and two more lines than its most demanding level" {
@@ -149,10 +154,11 @@ test "a graded book needs 21 characters, and two more lines than its most demand
     (Operation.division, 1, 20),
   )
   page = PageSize { width: 21, height }
-  wanted = GradedRequest { ..request, page, operations: [operation], hard }
-  expect wanted.smallest_page() == page
-  expect set_puzzles(wanted).size == 8 + hard
+  wanted = Request { ..request, page, operations: [operation] }
+  counts = Counts { easy: 4, medium: 4, hard }
+  expect smallest_page(wanted, counts) == page
+  expect set_puzzles(wanted, counts).size == 8 + hard
 
   smaller = each(PageSize { ..page, width: 20 }, PageSize { ..page, height: height - 1 })
-  expect set_puzzles(GradedRequest { ..wanted, page: smaller }) fails Refusal.page_too_small(_)
+  expect set_puzzles(Request { ..wanted, page: smaller }, counts) fails Refusal.page_too_small(_)
 }

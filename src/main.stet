@@ -3,9 +3,10 @@ import cli
 import io
 import ./difficulty { Difficulty }
 import ./graded_book
-import ./graded_puzzles { Count, GradedRequest, LevelRanOut }
+import ./graded_puzzles { Count, Counts }
 import ./pages { Misfit, Page, PageSize, are_numbered }
-import ./plain_book { Refusal, Request }
+import ./plain_book
+import ./requests { Refusal, Request }
 import ./sums { Operation }
 
 const form_feed = "\u{c}"
@@ -59,32 +60,25 @@ fn Options.request(self, seed: Int) -> Request {
   Request {
     page: PageSize { width: @width, height: @height },
     operations: chosen(@operations),
-    difficulty: @difficulty else :medium,
-    count: @count else 6,
     seed,
-    first_page: @first_page,
   }
 }
 
-fn Options.graded_request(self, seed: Int) -> GradedRequest {
-  GradedRequest {
-    page: PageSize { width: @width, height: @height },
-    operations: chosen(@operations),
-    easy: @easy else 0,
-    medium: @medium else 0,
-    hard: @hard else 0,
-    seed,
-    first_page: @first_page,
-  }
+fn Options.counts(self) -> Counts {
+  Counts { easy: @easy else 0, medium: @medium else 0, hard: @hard else 0 }
 }
 
-fn report_refusal(refusal: Refusal) -> u8 {
+fn report_refusal(refusal: Refusal, is_graded: Bool) -> u8 {
   match refusal {
     :page_too_small(needed) => io.report(
       2,
       "missing-digits: these puzzles need at least --width {needed.width} --height {needed.height}",
     )
-    :ran_out(found) => io.report(
+    :ran_out(difficulty, found) if is_graded => io.report(
+      1,
+      "missing-digits: found only {found} different {difficulty.name} puzzles for this page",
+    )
+    :ran_out(_, found) => io.report(
       1,
       "missing-digits: found only {found} different puzzles for this page and difficulty",
     )
@@ -114,16 +108,16 @@ fn print_pages(printed: [Page]) {
 fn main() -> u8 {
   // Only the pages that were made are printed, and the command succeeds only if they all were.
   claim before print_pages(printed) {
-    (any plain_book.make(_) returned made { made == printed })
-      or any graded_book.make(_) returned made { made == printed }
+    (any plain_book.make returned made { made == printed })
+      or any graded_book.make returned made { made == printed }
   }
 
   claim if result == 0 {
-    after plain_book.make(_) returned _ { print_pages returned _ }
+    after plain_book.make returned _ { print_pages returned _ }
   }
 
   claim if result == 0 {
-    after graded_book.make(_) returned _ { print_pages returned _ }
+    after graded_book.make returned _ { print_pages returned _ }
   }
 
   // The pages are numbered in order, from the number on the command line.
@@ -138,19 +132,21 @@ fn main() -> u8 {
 
   // A fresh seed is short, so that it's easy to write down.
   seed = options.seed else Random.below(1_000_000)
+  request = options.request(seed)
   printed = {
     if options.is_graded() {
-      graded_book.make(options.graded_request(seed))
+      graded_book.make(request, options.counts(), options.first_page)
     } else {
-      plain_book.make(options.request(seed))
+      plain_book.make(
+        request,
+        options.difficulty else :medium,
+        options.count else 6,
+        options.first_page,
+      )
     }
   } catch e {
     return match e {
-      Refusal(refusal) => report_refusal(refusal)
-      LevelRanOut(level) => io.report(
-        1,
-        "missing-digits: found only {level.found} different {level.difficulty.name} puzzles for this page",
-      )
+      Refusal(refusal) => report_refusal(refusal, options.is_graded())
       Misfit(_) => io.report(2, "missing-digits: this book needs a larger page")
     }
   }

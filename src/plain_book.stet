@@ -1,83 +1,27 @@
 // Makes a book whose puzzles are all of one difficulty.
 import ./blocks {
   answer_block, hint_section, instructions_section, question_block, solution_sections, steps_title,
-  sum_block,
 }
-import ./difficulty { Difficulty, Shape }
+import ./difficulty { Difficulty }
 import ./hints
-import ./pages { Block, Page, PageSize, Section, blocks_under, margin_lines, printed_under }
+import ./pages { Block, Page, PageSize, Section, blocks_under, printed_under }
 import ./puzzles { Puzzle, has_no_repeats }
+import ./requests { Refusal, Request }
 import ./setter { Setter }
-import ./sums { Operation, Sum }
 
-// What the editor asks for. The puzzles take the operations in turn.
-pub data Request {
-  page: PageSize,
-  operations: List<Operation>,
-  difficulty: Difficulty,
-  count: Int,
-  seed: Int,
-  first_page: Int = 1,
-} where operations.size > 0
+pub fn set_puzzles(request: Request, difficulty: Difficulty, count: Int) -> List<Puzzle> {
+  claim if succeeds { result.size == max(count, 0) and has_no_repeats(result) }
 
-pub type Refusal = page_too_small(needed: PageSize) | ran_out(found: Int)
-
-// This leaves room for the longest word and the longest title.
-const min_prose_width = 16
-
-fn largest_sum(shape: Shape) -> Sum {
-  base = 10.pow(shape.base_digits) - 1
-  factors = 10.pow(shape.factors) - 1
-  match shape.operation {
-    :multiplication => sums.multiplication(base, factors)
-    :division => sums.division(base * factors + base - 1, base)
-  }
-}
-
-// Returns the smallest page that holds any puzzle of this shape.
-fn page_for(shape: Shape) -> PageSize {
-  sum = largest_sum(shape)
-  block = sum_block(1, sum.form, sum.hiding([]))
-  var width = min_prose_width
-  for line in block { width = max(width, line.char_count()) }
-  PageSize { width, height: block.size + margin_lines }
-}
-
-pub fn Request.shapes(self, operation: Operation) -> List<Shape> {
-  @difficulty.shapes(operation).filter(shape => {
-    needed = page_for(shape)
-    needed.width <= @page.width and needed.height <= @page.height
-  })
-}
-
-pub fn Request.smallest_page(self) -> PageSize {
-  var page = PageSize { width: 0, height: 0 }
-  for operation in @operations {
-    needed = page_for(@difficulty.shapes(operation)[0])
-    page = PageSize {
-      width: max(page.width, needed.width),
-      height: max(page.height, needed.height),
-    }
-  }
-
-  page
-}
-
-pub fn set_puzzles(request: Request) -> List<Puzzle> {
-  claim if succeeds {
-    result.size == max(request.count, 0) and has_no_repeats(result)
-  }
-
-  shapes = request.operations.map(operation => request.shapes(operation))
+  shapes = request.shapes(difficulty)
   if shapes.any(choices => choices.is_empty()) {
-    fail Refusal.page_too_small(request.smallest_page())
+    fail Refusal.page_too_small(request.smallest_page(difficulty))
   }
 
-  var setter = Setter(request.seed, request.difficulty), puzzles = List<Puzzle>()
-  for at in 0..request.count {
+  var setter = Setter(request.seed, difficulty), puzzles = List<Puzzle>()
+  for at in 0..count {
     invariant every puzzle in puzzles { setter.used.has(puzzle.key) }
 
-    puzzles.push(setter.next(shapes[at % shapes.size]) else fail Refusal.ran_out(at))
+    puzzles.push(setter.next(shapes[at % shapes.size]) else fail Refusal.ran_out(difficulty, at))
   }
 
   puzzles
@@ -105,18 +49,23 @@ fn sections(puzzles: [Puzzle], difficulty: Difficulty, page: PageSize) -> List<S
   all
 }
 
-pub fn make(request: Request) -> List<Page> {
+pub fn make(
+  request: Request,
+  difficulty: Difficulty,
+  count: Int,
+  first_page: Int = 1,
+) -> List<Page> {
   claim if succeeds {
     every page in result { pages.fits(page, request.page) }
   }
 
-  claim if succeeds { pages.are_numbered(result, request.first_page) }
+  claim if succeeds { pages.are_numbered(result, first_page) }
 
   // It has as many puzzles as were asked for, and no sum twice. Each is whole on one page, and so
   // are its answer and the copy that goes with its steps.
   claim if succeeds {
     any puzzles: [Puzzle] {
-      puzzles.size == max(request.count, 0)
+      puzzles.size == max(count, 0)
         and has_no_repeats(puzzles)
         and printed_under("Puzzles", result).size == puzzles.size
         and printed_under("Answers", result).size == puzzles.size
@@ -128,6 +77,6 @@ pub fn make(request: Request) -> List<Page> {
     }
   }
 
-  all = sections(set_puzzles(request), request.difficulty, request.page)
-  pages.lay_out(all, request.page, request.first_page)
+  all = sections(set_puzzles(request, difficulty, count), difficulty, request.page)
+  pages.lay_out(all, request.page, first_page)
 }
