@@ -4,6 +4,7 @@ import ./drawing { box }
 import ./facts { Digit }
 import ./hints
 import ./pages { Block, PageSize, Section, blocks_under, margin_lines }
+import ./parts { Part, steps_title }
 import ./prose { wrap }
 import ./puzzles { Puzzle }
 import ./sums { Form }
@@ -52,7 +53,7 @@ pub fn instructions_section(page: PageSize, has_shortlists: Bool) -> Section {
   claim result.title == "How to play"
 
   Section {
-    title: "How to play",
+    title: Part.instructions.title(),
     blocks: instructions(has_shortlists).flat_map(text => paragraph(wrap(text, page.width), page)),
   }
 }
@@ -90,25 +91,19 @@ pub fn hint_blocks(number: Int, lines: [Text], page: PageSize) -> List<Block> {
 }
 
 pub fn hint_section(
-  title: Text,
+  part: Part,
   puzzles: [Puzzle],
   page: PageSize,
   hint: fn(Puzzle) -> Text,
 ) -> Section {
-  claim result.title == title
+  claim result.title == part.title()
 
   var blocks = List<Block>()
   for at, puzzle in puzzles {
     blocks += hint_blocks(at + 1, wrap(hint(puzzle), page.width), page)
   }
 
-  Section { title, blocks }
-}
-
-pub fn steps_title(number: Int) -> Text {
-  claim result.starts_with("Steps")
-
-  "Steps for {number}"
+  Section { title: part.title(), blocks }
 }
 
 // The puzzle is drawn again, so that the reader can fill it in without turning back.
@@ -121,7 +116,7 @@ fn steps_section(number: Int, puzzle: Puzzle, page: PageSize) -> Section {
     blocks += paragraph(wrap(step.heading, page.width) + wrap(step.text, page.width), page)
   }
 
-  Section { title: steps_title(number), blocks }
+  Section { title: Part.steps(number).title(), blocks }
 }
 
 // Every book ends with each puzzle's steps, and then the answers.
@@ -149,7 +144,7 @@ pub fn solution_sections(puzzles: [Puzzle], page: PageSize) -> List<Section> {
     answers.push(answer_block(at + 1, puzzle))
   }
 
-  all.push(Section { title: "Answers", blocks: answers })
+  all.push(Section { title: Part.answers.title(), blocks: answers })
   prove blocks_under("Answers", all) == all[all.size - 1].blocks
   prove every at, puzzle in puzzles {
     blocks_under(all[at].title, all).has(question_block(at + 1, puzzle))

@@ -1,13 +1,14 @@
 // Makes a book that runs from easy to hard, with its contents and page references.
 import ./blocks {
-  answer_block, hint_blocks, instructions_section, question_block, solution_sections, steps_title,
+  answer_block, hint_blocks, instructions_section, question_block, solution_sections,
 }
 import ./graded_puzzles { Counts, set_puzzles }
 import ./hints
-import ./page_index { PageIndex, Part, PartStart, References, is_right }
+import ./page_index { PageIndex, PartStart, References, is_right }
 import ./pages {
   Block, Page, PageSize, Section, are_numbered, blocks_under, fits, lay_out, printed_under,
 }
+import ./parts { Part, steps_title }
 import ./prose { wrap }
 import ./puzzles { Puzzle, has_no_repeats }
 import ./requests { Request }
@@ -15,7 +16,7 @@ import ./requests { Request }
 // A number that's too long makes the line too wide, and then no book is laid out.
 fn contents_line(start: PartStart, width: Int) -> Text {
   ending = " {start.page}"
-  "{start.part.caption} ".pad_end(width - ending.size, '.') + ending
+  "{start.part.caption()} ".pad_end(width - ending.size, '.') + ending
 }
 
 fn contents(index: PageIndex, width: Int) -> Block {
@@ -97,13 +98,13 @@ fn sections(puzzles: [Puzzle], counts: Counts, index: PageIndex, page: PageSize)
   // A level with no puzzles gets no pages.
   first_hard = counts.easy + counts.medium
   var all: List<Section> = [
-    Section { title: "Contents", blocks: [contents(index, page.width)] },
+    Section { title: Part.contents.title(), blocks: [contents(index, page.width)] },
     instructions_section(page, has_shortlists: counts.hard > 0),
-    Section { title: Part.easy.caption, blocks: questions[..counts.easy] },
-    Section { title: Part.medium.caption, blocks: questions[counts.easy..first_hard] },
-    Section { title: Part.hard.caption, blocks: questions[first_hard..] },
-    Section { title: Part.small_hints.caption, blocks: small_hints },
-    Section { title: Part.bigger_hints.caption, blocks: bigger_hints },
+    Section { title: Part.level(:easy).title(), blocks: questions[..counts.easy] },
+    Section { title: Part.level(:medium).title(), blocks: questions[counts.easy..first_hard] },
+    Section { title: Part.level(:hard).title(), blocks: questions[first_hard..] },
+    Section { title: Part.small_hints.title(), blocks: small_hints },
+    Section { title: Part.bigger_hints.title(), blocks: bigger_hints },
   ]
   spec front = all
   prove blocks_under("Contents", front) == front[0].blocks

@@ -28,7 +28,7 @@ test "a long page number takes the place of dots, and is never cut" {
     (10_000, "Medium puzzles  10000"),
     (100_000, "Medium puzzles  100000"),
   )
-  expect contents_line(PartStart { part: :medium, page }, 21) == line
+  expect contents_line(PartStart { part: :level(:medium), page }, 21) == line
 }
 
 test "the contents give the pages' own numbers, wherever they begin" {

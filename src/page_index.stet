@@ -1,23 +1,7 @@
 // Finds where a graded book's parts, hints, steps and answers begin, by reading its pages.
-import ./blocks { heading, steps_title }
+import ./blocks { heading }
 import ./pages { Page }
-
-// The parts that Contents lists, in order.
-pub table Part | caption: Str {
-  instructions | "How to play"
-  easy         | "Easy puzzles"
-  medium       | "Medium puzzles"
-  hard         | "Hard puzzles"
-  small_hints  | "Small hints"
-  bigger_hints | "Bigger hints"
-  steps        | "Steps"
-  answers      | "Answers"
-}
-
-// Returns the title of the page that has this puzzle's entry.
-fn Part.title(self, number: Int) -> Text {
-  if self is :steps { steps_title(number) } else { @caption }
-}
+import ./parts { Part, listed_parts }
 
 pub data PartStart { part: Part, page: Int }
 
@@ -38,15 +22,15 @@ pub fn PageIndex.blank(count: Size) -> PageIndex {
 spec fn begins_part(pages: [Page], first_page: Int, start: PartStart) -> Bool {
   at = start.page - first_page
   0 <= at < pages.size
-    and pages[at].lines[0] == start.part.title(1)
-    and every earlier in 0..at { pages[earlier].lines[0] != start.part.title(1) }
+    and pages[at].lines[0] == start.part.title()
+    and every earlier in 0..at { pages[earlier].lines[0] != start.part.title() }
 }
 
 // Says that the page is in this part, and has this puzzle's heading.
 spec fn begins_entry(pages: [Page], first_page: Int, page: Int, part: Part, number: Int) -> Bool {
   at = page - first_page
   0 <= at < pages.size
-    and pages[at].lines[0] == part.title(number)
+    and pages[at].lines[0] == part.title()
     and pages[at].lines.has("Puzzle {number}")
 }
 
@@ -56,7 +40,7 @@ pub spec fn is_right(index: PageIndex, pages: [Page], first_page: Int) -> Bool {
     and every at, references in index.puzzles {
       begins_entry(pages, first_page, references.small_hint, :small_hints, at + 1)
         and begins_entry(pages, first_page, references.bigger_hint, :bigger_hints, at + 1)
-        and begins_entry(pages, first_page, references.steps, :steps, at + 1)
+        and begins_entry(pages, first_page, references.steps, :steps(at + 1), at + 1)
         and begins_entry(pages, first_page, references.answer, :answers, at + 1)
     }
 }
@@ -65,8 +49,8 @@ fn part_starts(pages: [Page], first_page: Int) -> List<PartStart> {
   claim every start in result { begins_part(pages, first_page, start) }
 
   var starts = List<PartStart>()
-  for part in Part.all {
-    title = part.title(1)
+  for part in listed_parts {
+    title = part.title()
     at = pages.find_where(page => page.lines[0] == title) else continue
     starts.push(PartStart { part, page: first_page + at })
   }
@@ -74,15 +58,18 @@ fn part_starts(pages: [Page], first_page: Int) -> List<PartStart> {
   starts
 }
 
-// Returns the page on which each puzzle's entry in this part begins.
-fn entry_pages(pages: [Page], first_page: Int, part: Part) -> List<Int> {
-  claim every at, page in result { begins_entry(pages, first_page, page, part, at + 1) }
+// Returns the page on which each puzzle's entry begins. `part_for` gives the part that has the
+// entry for a puzzle's number.
+fn entry_pages(pages: [Page], first_page: Int, part_for: fn(Int) -> Part) -> List<Int> {
+  claim every at, page in result {
+    begins_entry(pages, first_page, page, part_for(at + 1), at + 1)
+  }
 
   var found = List<Int>()
   for at, page in pages {
     for line in page.lines {
       number = found.size + 1
-      if page.lines[0] != part.title(number) { break }
+      if page.lines[0] != part_for(number).title() { break }
       if line == heading(number) { found.push(first_page + at) }
     }
   }
@@ -93,10 +80,10 @@ fn entry_pages(pages: [Page], first_page: Int, part: Part) -> List<Int> {
 pub fn PageIndex.of(pages: [Page], first_page: Int, count: Size) -> PageIndex {
   claim result.puzzles.size == count and is_right(result, pages, first_page)
 
-  small_hints = entry_pages(pages, first_page, :small_hints)
-  bigger_hints = entry_pages(pages, first_page, :bigger_hints)
-  steps = entry_pages(pages, first_page, :steps)
-  answers = entry_pages(pages, first_page, :answers)
+  small_hints = entry_pages(pages, first_page, _ => :small_hints)
+  bigger_hints = entry_pages(pages, first_page, _ => :bigger_hints)
+  steps = entry_pages(pages, first_page, number => :steps(number))
+  answers = entry_pages(pages, first_page, _ => :answers)
   PageIndex {
     parts: part_starts(pages, first_page),
     puzzles: List.filled_by(count, at => References {

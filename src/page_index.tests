@@ -19,7 +19,7 @@ fn two_puzzle_index(first_page: Int) -> PageIndex {
 }
 
 test "the index has the first page of each part that the book has" {
-  expect two_puzzle_index(first_page: 1).parts.map(start => "{start.part.caption} {start.page}")
+  expect two_puzzle_index(first_page: 1).parts.map(start => "{start.part.caption()} {start.page}")
     == ["Medium puzzles 2", "Small hints 4", "Bigger hints 5", "Steps 7", "Answers 10"]
 }
 

@@ -1,10 +1,11 @@
 // Makes a book whose puzzles are all of one difficulty.
 import ./blocks {
-  answer_block, hint_section, instructions_section, question_block, solution_sections, steps_title,
+  answer_block, hint_section, instructions_section, question_block, solution_sections,
 }
 import ./difficulty { Difficulty }
 import ./hints
 import ./pages { Block, Page, PageSize, Section, blocks_under, printed_under }
+import ./parts { Part, steps_title }
 import ./puzzles { Puzzle, has_no_repeats }
 import ./requests { Refusal, Request }
 import ./setter { Setter }
@@ -41,9 +42,9 @@ fn sections(puzzles: [Puzzle], difficulty: Difficulty, page: PageSize) -> List<S
 
   var all: List<Section> = [
     instructions_section(page, has_shortlists: difficulty is :hard),
-    Section { title: "Puzzles", blocks: questions },
-    hint_section("Small hints", puzzles, page, hints.small_hint),
-    hint_section("Bigger hints", puzzles, page, hints.bigger_hint),
+    Section { title: Part.puzzles.title(), blocks: questions },
+    hint_section(:small_hints, puzzles, page, hints.small_hint),
+    hint_section(:bigger_hints, puzzles, page, hints.bigger_hint),
   ]
   all.append(solution_sections(puzzles, page))
   all
