@@ -60,7 +60,7 @@ pub fn instructions_section(page: PageSize, has_shortlists: Bool) -> Section {
 
 // Puts a hint's lines under its puzzle's number. If they run on, each block but the last fills a
 // page, so each later one begins a page and gives the number again.
-pub fn hint_blocks(number: Int, lines: [Text], page: PageSize) -> List<Block> {
+fn hint_blocks(number: Int, lines: [Text], page: PageSize) -> List<Block> {
   spec later_heading = wrap("Puzzle {number}, continued", page.width)
   spec skipped = later_heading.size
   claim result.size > 0 and result[0].first() == "Puzzle {number}"
@@ -90,17 +90,19 @@ pub fn hint_blocks(number: Int, lines: [Text], page: PageSize) -> List<Block> {
   blocks
 }
 
+// `ending` gives the lines that follow the hint for the puzzle at each position.
 pub fn hint_section(
   part: Part,
   puzzles: [Puzzle],
   page: PageSize,
   hint: fn(Puzzle) -> Text,
+  ending: fn(Size) -> List<Text>,
 ) -> Section {
   claim result.title == part.title()
 
   var blocks = List<Block>()
   for at, puzzle in puzzles {
-    blocks += hint_blocks(at + 1, wrap(hint(puzzle), page.width), page)
+    blocks += hint_blocks(at + 1, wrap(hint(puzzle), page.width) + ending(at), page)
   }
 
   Section { title: part.title(), blocks }

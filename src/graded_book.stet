@@ -1,16 +1,16 @@
 // Makes a book that runs from easy to hard, with its contents and page references.
 import ./blocks {
-  answer_block, hint_blocks, instructions_section, question_block, solution_sections,
+  answer_block, hint_section, instructions_section, question_block, solution_sections,
 }
 import ./graded_puzzles { Counts, set_puzzles }
 import ./hints
-import ./page_index { PageIndex, PartStart, References, is_right }
+import ./page_index { PageIndex, PartStart, is_right }
 import ./pages {
   Block, Page, PageSize, Section, are_numbered, blocks_under, fits, lay_out, printed_under,
 }
 import ./parts { Part, steps_title }
-import ./prose { wrap }
 import ./puzzles { Puzzle, has_no_repeats }
+import ./references { referring_block }
 import ./requests { Request }
 
 // A number that's too long makes the line too wide, and then no book is laid out.
@@ -21,38 +21,6 @@ fn contents_line(start: PartStart, width: Int) -> Text {
 
 fn contents(index: PageIndex, width: Int) -> Block {
   index.parts.map(start => contents_line(start, width))
-}
-
-fn referring_block(number: Int, puzzle: Puzzle, references: References) -> Block {
-  // It's the whole puzzle, with two more lines under its heading.
-  claim result.size >= 3 and result[..1] + result[3..] == question_block(number, puzzle)
-
-  var lines = question_block(number, puzzle)
-  lines.insert(1, "Hint: page {references.small_hint}")
-  lines.insert(2, "Answer: page {references.answer}")
-  lines
-}
-
-fn small_hint_blocks(
-  number: Int,
-  puzzle: Puzzle,
-  references: References,
-  page: PageSize,
-) -> List<Block> {
-  var lines = wrap(hints.small_hint(puzzle), page.width)
-  lines.push("More: page {references.bigger_hint}")
-  hint_blocks(number, lines, page)
-}
-
-fn bigger_hint_blocks(
-  number: Int,
-  puzzle: Puzzle,
-  references: References,
-  page: PageSize,
-) -> List<Block> {
-  var lines = wrap(hints.bigger_hint(puzzle), page.width)
-  lines.push("Steps: page {references.steps}")
-  hint_blocks(number, lines, page)
 }
 
 // Says that each level has as many puzzles as were asked for. Each is whole in one block, with its
@@ -82,17 +50,14 @@ fn sections(puzzles: [Puzzle], counts: Counts, index: PageIndex, page: PageSize)
   claim has_puzzles(result, counts, puzzles, index)
   claim blocks_under("Contents", result) == [contents(index, page.width)]
 
-  var questions = List<Block>(), small_hints = List<Block>(), bigger_hints = List<Block>()
+  var questions = List<Block>()
   for at, puzzle in puzzles {
     invariant questions.size == at
     invariant every done in 0..at {
       questions[done] == referring_block(done + 1, puzzles[done], index.puzzles[done])
     }
 
-    references = index.puzzles[at]
-    questions.push(referring_block(at + 1, puzzle, references))
-    small_hints += small_hint_blocks(at + 1, puzzle, references, page)
-    bigger_hints += bigger_hint_blocks(at + 1, puzzle, references, page)
+    questions.push(referring_block(at + 1, puzzle, index.puzzles[at]))
   }
 
   // A level with no puzzles gets no pages.
@@ -103,8 +68,12 @@ fn sections(puzzles: [Puzzle], counts: Counts, index: PageIndex, page: PageSize)
     Section { title: Part.level(:easy).title(), blocks: questions[..counts.easy] },
     Section { title: Part.level(:medium).title(), blocks: questions[counts.easy..first_hard] },
     Section { title: Part.level(:hard).title(), blocks: questions[first_hard..] },
-    Section { title: Part.small_hints.title(), blocks: small_hints },
-    Section { title: Part.bigger_hints.title(), blocks: bigger_hints },
+    hint_section(:small_hints, puzzles, page, hints.small_hint, at => [
+      index.puzzles[at].after_small_hint(),
+    ]),
+    hint_section(:bigger_hints, puzzles, page, hints.bigger_hint, at => [
+      index.puzzles[at].after_bigger_hint(),
+    ]),
   ]
   spec front = all
   prove blocks_under("Contents", front) == front[0].blocks

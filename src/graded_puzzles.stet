@@ -3,6 +3,7 @@ import ./difficulty { Difficulty }
 import ./hints { needs_thought }
 import ./pages { PageSize }
 import ./puzzles { Puzzle, SumKey, has_no_repeats }
+import ./references { reference_lines }
 import ./requests { Refusal, Request }
 import ./setter { Setter }
 
@@ -20,9 +21,6 @@ fn Counts.at(self, difficulty: Difficulty) -> Count {
 }
 
 const min_width = 21
-
-// The lines under a puzzle's heading that give the pages of its hint and its answer.
-const reference_lines = 2
 
 // Each level has a seed of its own, or its first sums would begin with the other levels' digits.
 table seed_offset(difficulty: Difficulty) -> Int {

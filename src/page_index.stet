@@ -2,11 +2,9 @@
 import ./blocks { heading }
 import ./pages { Page }
 import ./parts { Part, listed_parts }
+import ./references { References }
 
 pub data PartStart { part: Part, page: Int }
-
-// Where a reader can look one puzzle up.
-pub data References { small_hint: Int, bigger_hint: Int, steps: Int, answer: Int }
 
 // All the page numbers that a book gives. Each is the number that heads the page, which counts from
 // the book's `first_page`.

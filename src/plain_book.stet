@@ -43,8 +43,8 @@ fn sections(puzzles: [Puzzle], difficulty: Difficulty, page: PageSize) -> List<S
   var all: List<Section> = [
     instructions_section(page, has_shortlists: difficulty is :hard),
     Section { title: Part.puzzles.title(), blocks: questions },
-    hint_section(:small_hints, puzzles, page, hints.small_hint),
-    hint_section(:bigger_hints, puzzles, page, hints.bigger_hint),
+    hint_section(:small_hints, puzzles, page, hints.small_hint, ending: _ => []),
+    hint_section(:bigger_hints, puzzles, page, hints.bigger_hint, ending: _ => []),
   ]
   all.append(solution_sections(puzzles, page))
   all
