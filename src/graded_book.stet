@@ -104,7 +104,7 @@ pub fn make(request: Request, counts: Counts, first_page: Int = 1) -> List<Page>
   claim if succeeds {
     any puzzles: [Puzzle], index: PageIndex {
       has_no_repeats(puzzles)
-        and is_right(index, result, first_page)
+        and is_right(index, result)
         and has_puzzles(result.map(page => page.shows), counts, puzzles, index)
         and printed_under("Contents", result) == [contents(index, request.page.width)]
     }
@@ -116,11 +116,9 @@ pub fn make(request: Request, counts: Counts, first_page: Int = 1) -> List<Page>
   // without the numbers has everything on the same page as the book does.
   blank = PageIndex.blank(puzzles.size)
   draft = lay_out(sections(puzzles, counts, blank, request.page), request.page, first_page)
-  index = PageIndex.of(draft, first_page, puzzles.size)
+  index = PageIndex.of(draft, puzzles.size)
   printed = lay_out(sections(puzzles, counts, index, request.page), request.page, first_page)
-  if PageIndex.of(printed, first_page, puzzles.size) != index {
-    panic("page numbers don't move anything")
-  }
+  if PageIndex.of(printed, puzzles.size) != index { panic("page numbers don't move anything") }
 
   proof pages_show_sections(printed)
   printed

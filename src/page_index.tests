@@ -15,7 +15,7 @@ fn two_puzzles(first_page: Int) -> List<Page> {
 }
 
 fn two_puzzle_index(first_page: Int) -> PageIndex {
-  PageIndex.of(two_puzzles(first_page), first_page, count: 2)
+  PageIndex.of(two_puzzles(first_page), count: 2)
 }
 
 test "the index has the first page of each part that the book has" {

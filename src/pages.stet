@@ -46,10 +46,17 @@ fn paginate(blocks: [Block], room: Int) -> List<List<Block>> {
   pages
 }
 
-// The lines of a page, and for proofs, the part of a section that they show.
-pub type Page { pub readonly lines: List<Text>, pub readonly shows: ProofOnly<Section> }
+// A page's number and lines, and for proofs, the part of a section that they show.
+pub type Page {
+  pub readonly number: Int,
+  pub readonly lines: List<Text>,
+  pub readonly shows: ProofOnly<Section>,
+}
   // Below its heading, a page has just its blocks. Each is whole, and has a blank line after it.
   claim @lines.size >= 3 and @lines[0] == @shows.title and @lines[3..] == spaced(@shows.blocks)
+
+  // It's headed with its own number.
+  claim @lines[1] == "Page {@number}"
 
 pub spec fn spaced(blocks: [Block]) -> [Text] { blocks.flat_map(block => block + [""]) }
 
@@ -57,7 +64,7 @@ fn page_label(number: Int) -> Text { "Page {number}" }
 
 fn Page.new(title: Str, blocks: [Block], number: Int) -> Page {
   claim result.shows.title == title and result.shows.blocks == blocks
-  claim result.lines[1] == page_label(number)
+  claim result.number == number and result.lines[1] == page_label(number)
   claim result.lines.size == 3 + spaced_height(blocks)
 
   var lines: List<Text> = [title, page_label(number), ""]
@@ -66,7 +73,7 @@ fn Page.new(title: Str, blocks: [Block], number: Int) -> Page {
     lines.push("")
   }
 
-  Page { lines, shows: proof_only(Section { title, blocks }) }
+  Page { number, lines, shows: proof_only(Section { title, blocks }) }
 }
 
 pub spec fn fits(page: Page, size: PageSize) -> Bool {
@@ -74,7 +81,9 @@ pub spec fn fits(page: Page, size: PageSize) -> Bool {
 }
 
 pub spec fn are_numbered(pages: [Page], first_page: Int) -> Bool {
-  every at, page in pages { page.lines[1] == "Page {first_page + at}" }
+  every at, page in pages {
+    page.number == first_page + at and page.lines[1] == "Page {first_page + at}"
+  }
 }
 
 // The blocks of all the sections that have this title, in order.
