@@ -65,21 +65,24 @@ fn share(count: Count, turn: Size, turns: Size) -> Int {
   count / turns + if turn < count % turns { 1 } else { 0 }
 }
 
-// Sets a level's puzzles on sums that aren't yet `used`, and sorts them.
+// Sets a level's puzzles on sums that aren't yet `in_book`, adds those sums to it, and sorts the
+// puzzles.
 fn set_level(
   request: Request,
   difficulty: Difficulty,
   count: Count,
-  edit used: Set<SumKey>,
+  edit in_book: Set<SumKey>,
 ) -> List<Puzzle> {
   claim if succeeds { result.size == count and has_no_repeats(result) }
 
   claim if succeeds {
-    every puzzle in result { used.has(puzzle.key) and not (old used).has(puzzle.key) }
+    every puzzle in result {
+      in_book.has(puzzle.key) and not (old in_book).has(puzzle.key)
+    }
   }
 
   claim every key: SumKey {
-    if (old used).has(key) { used.has(key) }
+    if (old in_book).has(key) { in_book.has(key) }
   }
 
   level = level_request(request, difficulty)
@@ -88,17 +91,17 @@ fn set_level(
   var setter = Setter(level.seed, difficulty), puzzles = List<Puzzle>(), turn = 0
   while puzzles.size < count {
     invariant every key: SumKey {
-      if (old used).has(key) { used.has(key) }
+      if (old in_book).has(key) { in_book.has(key) }
     }
 
-    invariant every puzzle in puzzles { used.has(puzzle.key) }
-    invariant every puzzle in puzzles { not (old used).has(puzzle.key) }
+    invariant every puzzle in puzzles { in_book.has(puzzle.key) }
+    invariant every puzzle in puzzles { not (old in_book).has(puzzle.key) }
 
     // An operation that has its share still takes its turn, as it would with a larger count.
     puzzle = setter.next(shapes[turn]) else fail Refusal.ran_out(difficulty, puzzles.size)
-    if wanted[turn] > 0 and not used.has(puzzle.key) {
+    if wanted[turn] > 0 and not in_book.has(puzzle.key) {
       wanted[turn] -= 1
-      used.add(puzzle.key)
+      in_book.add(puzzle.key)
       puzzles.push(puzzle)
     }
 
@@ -123,9 +126,9 @@ pub fn set_puzzles(request: Request, counts: Counts) -> List<Puzzle> {
     fail Refusal.page_too_small(needed)
   }
 
-  var used = Set<SumKey>()
-  easy = set_level(request, :easy, counts.easy, edit used)
-  medium = set_level(request, :medium, counts.medium, edit used)
-  hard = set_level(request, :hard, counts.hard, edit used)
+  var in_book = Set<SumKey>()
+  easy = set_level(request, :easy, counts.easy, edit in_book)
+  medium = set_level(request, :medium, counts.medium, edit in_book)
+  hard = set_level(request, :hard, counts.hard, edit in_book)
   easy + medium + hard
 }

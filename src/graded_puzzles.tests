@@ -141,8 +141,8 @@ test "each repeat gets the next unused sum of its operation" {
   set_time_limit(120s)
   count = each(3, 4)
   repeats = plain_puzzles(request, :easy, 7).filter(_ => each(false, true))
-  var used = Set.of(repeats.map(puzzle => puzzle.key))
-  expect set_level(request, :easy, count, edit used).map(worked)
+  var in_book = Set.of(repeats.map(puzzle => puzzle.key))
+  expect set_level(request, :easy, count, edit in_book).map(worked)
     == model_level(request, :easy, count, repeats.map(worked))
 }
 

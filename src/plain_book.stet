@@ -20,7 +20,7 @@ pub fn set_puzzles(request: Request, difficulty: Difficulty, count: Int) -> List
 
   var setter = Setter(request.seed, difficulty), puzzles = List<Puzzle>()
   for at in 0..count {
-    invariant every puzzle in puzzles { setter.used.has(puzzle.key) }
+    invariant every puzzle in puzzles { setter.past_sums.has(puzzle.key) }
 
     puzzles.push(setter.next(shapes[at % shapes.size]) else fail Refusal.ran_out(difficulty, at))
   }

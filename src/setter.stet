@@ -53,34 +53,37 @@ fn hide_digits(sum: Sum, order: [Cell], skill: Skill) -> Puzzle {
 pub type Setter {
   rng: Rng,
   difficulty: Difficulty,
-  answers: Set<List<Digit>>,
-  pub readonly used: Set<SumKey>,
+  pub readonly past_sums: Map<SumKey, List<Digit>>,  // the digits of each sum that it has set
 }
 
 pub fn Setter.new(seed: Int, difficulty: Difficulty) -> Setter {
-  Setter { rng: random.new(seed), difficulty, answers: Set(), used: Set() }
+  Setter { rng: random.new(seed), difficulty, past_sums: Map() }
 }
 
-// Returns a puzzle of one of the shapes, on a sum that this setter hasn't used, or none if it can't
+// Returns a puzzle of one of the shapes, on a sum that this setter hasn't set, or none if it can't
 // find one.
 pub fn Setter.next(edit self, shapes: [Shape]) -> Puzzle? {
-  claim if result is some(puzzle) { @used.has(puzzle.key) and not (old @used).has(puzzle.key) }
-  claim @used.has_all(old @used)
+  claim if result is some(puzzle) {
+    @past_sums.has(puzzle.key) and not (old @past_sums).has(puzzle.key)
+  }
+
+  claim every key: SumKey {
+    if (old @past_sums).has(key) { @past_sums.has(key) }
+  }
 
   for _ in 0..max_attempts {
     shape = try @rng.choice(shapes)
     sum = random_sum(edit @rng, shape)
+    if @past_sums.get(sum_key(sum)) is some(digits) {
+      // A repeat that isn't an exact copy uses up a hiding order. Every later puzzle depends on
+      // that draw, so a seed would lose its book without it.
+      if digits != sum.digits { _ = hiding_order(edit @rng, sum) }
+      continue
+    }
 
-    // A seed's book depends on every random draw. So that seeds keep their books, a hiding order is
-    // drawn for any sum but an exact copy, even if it's then passed over as a repeat.
-    if @answers.has(sum.digits) { continue }
-    order = hiding_order(edit @rng, sum)
-    if @used.has(sum_key(sum)) { continue }
-
-    puzzle = hide_digits(sum, order, @difficulty.skill())
+    puzzle = hide_digits(sum, hiding_order(edit @rng, sum), @difficulty.skill())
     if not grading.can_solve(puzzle, @difficulty.lesser_skill()) {
-      @answers.add(sum.digits)
-      @used.add(puzzle.key)
+      @past_sums[puzzle.key] = sum.digits
       return puzzle
     }
   }
