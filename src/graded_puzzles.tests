@@ -1,6 +1,6 @@
 import ./drawing
 import ./plain_book
-import ./proofreader { two_numbers }
+import ./proofreader/proofreader { two_numbers }
 import ./sums { Operation }
 
 const request = Request {

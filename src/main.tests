@@ -2,10 +2,10 @@
 import codec
 import sha256
 import server/scenarios { CommandResult, run_command }
-import ./brute_force { is_multiplication, read_numbers, solutions }
-import ./graded_proofreader { check_graded_book }
-import ./levels
-import ./proofreader
+import ./proofreader/brute_force { is_multiplication, read_numbers, solutions }
+import ./proofreader/graded_proofreader { check_graded_book }
+import ./proofreader/levels
+import ./proofreader/proofreader
 import ./samples
 
 fn with_tool(scene: fn()) { scenarios.run(main, autostart: false, scene) }

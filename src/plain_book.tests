@@ -1,4 +1,4 @@
-import ./proofreader { two_numbers }
+import ./proofreader/proofreader { two_numbers }
 import ./sums { Operation }
 
 const request = Request {

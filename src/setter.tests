@@ -1,10 +1,10 @@
-import ./brute_force
-import ./calculator
 import ./drawing
 import ./hints
-import ./proofreader { two_numbers }
+import ./proofreader/brute_force
+import ./proofreader/calculator
+import ./proofreader/proofreader { two_numbers }
+import ./proofreader/reader
 import ./prose
-import ./reader
 
 fn first_puzzle(seed: Int, difficulty: Difficulty, operation: sums.Operation) -> Puzzle {
   var setter = Setter(seed, difficulty)

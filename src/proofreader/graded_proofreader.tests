@@ -1,8 +1,8 @@
 // Checks a graded book from its text alone. It turns to every page that the book names, and then
 // strikes out the references and has the rest proofread like any other book.
-import ./difficulty { Difficulty }
+import ../difficulty { Difficulty }
 import ./phrases { unreadable }
-import ./proofreader { Checked, Page, check_pages, read_pages, strike_continued_headings }
+import ./proofreader { Checked, PrintedPage, check_pages, read_pages, strike_continued_headings }
 
 table level_named(title: Str) -> Difficulty? {
   "Easy puzzles"   => :easy
@@ -11,7 +11,7 @@ table level_named(title: Str) -> Difficulty? {
   else             => none
 }
 
-fn check_parts(pages: [Page], difficulties: [Difficulty]) {
+fn check_parts(pages: [PrintedPage], difficulties: [Difficulty]) {
   var expected: List<Text> = ["Contents", "How to play"]
   for title in ["Easy puzzles", "Medium puzzles", "Hard puzzles"] {
     if difficulties.any(level => level_named(title) == level) { expected.push(title) }
@@ -26,7 +26,7 @@ fn check_parts(pages: [Page], difficulties: [Difficulty]) {
   expect titles == expected
 }
 
-fn check_contents(pages: [Page], width: Int) {
+fn check_contents(pages: [PrintedPage], width: Int) {
   var expected = List<Text>()
   for at in 1..pages.size {
     name = if pages[at].title == "Steps for 1" { "Steps" } else { pages[at].title }
@@ -40,13 +40,13 @@ fn check_contents(pages: [Page], width: Int) {
 }
 
 // Turns to the page that a line names, and looks there for this puzzle's heading under this title.
-fn check_reference(pages: [Page], line: Str, label: Str, title: Str, puzzle: Int) {
+fn check_reference(pages: [PrintedPage], line: Str, label: Str, title: Str, puzzle: Int) {
   digits = line.strip_prefix("{label}: page ") else unreadable(line)
   page = pages.first_where(each => "{each.number}" == digits) else unreadable(line)
   expect page.title == title and page.blocks.any(block => block[0] == "Puzzle {puzzle}")
 }
 
-fn strike_puzzle_references(edit pages: List<Page>, difficulties: [Difficulty]) {
+fn strike_puzzle_references(edit pages: List<PrintedPage>, difficulties: [Difficulty]) {
   printed = copy pages
   var number = 0
   for edit page in pages {
@@ -66,7 +66,7 @@ fn strike_puzzle_references(edit pages: List<Page>, difficulties: [Difficulty]) 
 data Position { page: Size, block: Size }
 
 // Returns where each hint's last block is. A hint that runs on has several.
-fn hint_ends(pages: [Page], title: Str) -> List<Position> {
+fn hint_ends(pages: [PrintedPage], title: Str) -> List<Position> {
   var ends = List<Position>()
   for page_at, page in pages {
     if page.title != title { continue }
@@ -79,11 +79,11 @@ fn hint_ends(pages: [Page], title: Str) -> List<Position> {
   ends
 }
 
-fn strike_last_line(edit pages: List<Page>, end: Position) -> Text {
+fn strike_last_line(edit pages: List<PrintedPage>, end: Position) -> Text {
   pages[end.page].blocks[end.block].pop() else panic("a block has lines")
 }
 
-fn strike_hint_references(edit pages: List<Page>) {
+fn strike_hint_references(edit pages: List<PrintedPage>) {
   printed = copy pages
   for at, end in hint_ends(printed, "Small hints") {
     check_reference(printed, strike_last_line(edit pages, end), "More", "Bigger hints", at + 1)

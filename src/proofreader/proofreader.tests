@@ -1,15 +1,26 @@
-// Checks a printed book as a careful reader would, from its text alone.
+// Checks a printed book as a careful reader would, from its text alone. Start here, at
+// `check_book`. The rest of this folder is:
+// - graded_proofreader, which checks a graded book's contents and references, and then comes here
+// - brute_force, which reads a drawing and finds all of its solutions
+// - worksheet, a pencil copy of a puzzle
+// - reader, which follows the steps, and has reasons and column_reasons check each one
+// - route_reader, which solves a puzzle from its bigger hint
+// - calculator, which fills the boxes that take no reasoning
+// - levels, which checks a puzzle's difficulty
+// - phrases, which takes sentences apart
+//
+// So that one slip can't change both, it takes nothing from the program but the levels' names.
+import ../difficulty { Difficulty }
 import ./brute_force { is_aligned, read_numbers, solutions }
-import ./difficulty { Difficulty }
 import ./levels { check_level }
 import ./phrases { blanks, choices, unreadable }
 import ./reader { Finding, Move }
 import ./route_reader
 
-pub data Page { title: Text, number: Int, blocks: List<List<Text>> }
+pub data PrintedPage { title: Text, number: Int, blocks: List<List<Text>> }
 
-pub fn read_pages(text: Str, width: Int, height: Int, first_page: Int) -> List<Page> {
-  var pages = List<Page>()
+pub fn read_pages(text: Str, width: Int, height: Int, first_page: Int) -> List<PrintedPage> {
+  var pages = List<PrintedPage>()
   for page in text.split('\u{c}') {
     lines = page.lines().map(line => copy line)
     expect lines.size <= height
@@ -17,7 +28,7 @@ pub fn read_pages(text: Str, width: Int, height: Int, first_page: Int) -> List<P
     number = first_page + pages.size
     expect lines[1] == "Page {number}"
     blocks = lines[2..].split_where(line => line.is_empty()).map(block => copy block)
-    pages.push(Page {
+    pages.push(PrintedPage {
       title: lines[0],
       number,
       blocks: blocks.filter(block => not block.is_empty()),
@@ -34,7 +45,7 @@ fn continued_heading(number: Int, width: Int) -> List<Text> {
 
 // Whichever page a reader opens, each line of a hint is under its own puzzle's number. This checks
 // that, and strikes out the repeated headings so that the hints can be read straight through.
-pub fn strike_continued_headings(edit pages: List<Page>, width: Int, height: Int) {
+pub fn strike_continued_headings(edit pages: List<PrintedPage>, width: Int, height: Int) {
   for title in ["Small hints", "Bigger hints"] {
     var number = 0, is_page_full = false
     for edit page in pages {
@@ -56,12 +67,12 @@ pub fn strike_continued_headings(edit pages: List<Page>, width: Int, height: Int
   }
 }
 
-fn blocks_in(pages: [Page], title: Str) -> List<List<Text>> {
+fn blocks_in(pages: [PrintedPage], title: Str) -> List<List<Text>> {
   pages.filter(page => page.title == title).flat_map(page => page.blocks)
 }
 
 // Returns a section's drawings. Each has to be on the same page as its heading.
-fn drawings_in(pages: [Page], title: Str) -> List<List<Text>> {
+fn drawings_in(pages: [PrintedPage], title: Str) -> List<List<Text>> {
   var drawings = List<List<Text>>()
   for page in pages.filter(page => page.title == title) {
     for pair in page.blocks.chunks(2) {
@@ -88,7 +99,7 @@ fn check_letters(drawing: [Text]) {
 fn unwrapped(blocks: [List<Text>]) -> Text { blocks.map(block => block.join(" ")).join(" ") }
 
 // Returns each puzzle's hint from a section.
-fn hints_in(pages: [Page], title: Str) -> List<Text> {
+fn hints_in(pages: [PrintedPage], title: Str) -> List<Text> {
   entries = unwrapped(blocks_in(pages, title)).split_text("Puzzle ").map(entry => copy entry.trim())
   expect entries[0] == ""
   List.filled_by(
@@ -175,7 +186,7 @@ pub fn check_book(
 }
 
 // `difficulties` has the level that each puzzle should be.
-pub fn check_pages(pages: [Page], difficulties: [Difficulty]) -> List<Checked> {
+pub fn check_pages(pages: [PrintedPage], difficulties: [Difficulty]) -> List<Checked> {
   count = difficulties.size
   puzzles = drawings_in(pages, "Puzzles")
   answers = drawings_in(pages, "Answers")

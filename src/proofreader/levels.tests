@@ -1,7 +1,7 @@
 // README.md's table of difficulties, as a check on a printed puzzle and its steps.
+import ../difficulty { Difficulty }
 import ./brute_force { is_multiplication, read_numbers }
 import ./calculator
-import ./difficulty { Difficulty }
 import ./reader { Move }
 
 // The digits in a multiplication's two numbers, or in a divisor.
