@@ -1,15 +1,14 @@
-// In 347 × 26, cells 0 to 2 hold 347, cell 4 holds the 6, and cells 5 to 8 hold 2082. Returns the
-// candidates for some cells after an argument from 347 × 6 = 2082.
+import ./fixtures { product }
+
+// Returns the candidates for some cells after an argument from 347 × 6 = 2082.
 fn deduced(hidden: [Cell], argument: Argument, cells: [Cell]) -> List<List<Digit>> {
-  sum = sums.multiplication(347, 26)
-  var candidates = Candidates(sum.form, sum.hiding(hidden))
-  candidates.apply(sum.form, Deduction { fact_index: 0, argument, cells })
+  var candidates = Candidates(product.form, product.hiding(hidden))
+  candidates.apply(product.form, Deduction { fact_index: 0, argument, cells })
   cells.map(cell => candidates.by_cell[cell])
 }
 
 test "only a box that leads a number starts without 0" {
-  sum = sums.multiplication(347, 26)
-  candidates = Candidates(sum.form, sum.hiding([0, 1]))
+  candidates = Candidates(product.form, product.hiding([0, 1]))
   expect candidates.by_cell[0] == [1, 2, 3, 4, 5, 6, 7, 8, 9]
   expect candidates.by_cell[1] == [0, 1, 2, 3, 4, 5, 6, 7, 8, 9]
   expect candidates.by_cell[2] == [7]

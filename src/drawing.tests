@@ -1,9 +1,11 @@
+import ./fixtures { product }
+
 fn picture(sum: sums.Sum, hidden: [facts.Cell] = []) -> Text {
   draw(sum.form, sum.hiding(hidden)).map(line => "|{line}").join("\n")
 }
 
 test "each partial product ends under the digit that made it" {
-  expect picture(sums.multiplication(347, 26), [1, 4, 6]) == """
+  expect picture(product, [1, 4, 6]) == """
     |  3 □ 7  A
     |×   2 □  B
     |───────

@@ -1,8 +1,4 @@
-// The cells of A begin at 0, B at 3, C at 5, D at 9 and E at 12.
-const product = sums.multiplication(347, 26)
-
-// The cells of A begin at 0, B at 2, C at 4, D at 7, E at 9, F at 12 and G at 15.
-const division = sums.division(902, 34)
+import ./fixtures { division, product }
 
 // Explains the last of some deductions, given as a fact's index, an argument and its cells.
 fn explained(

@@ -1,21 +1,11 @@
-import ./drawing
+import ./fixtures { numbers_of }
 import ./plain_book
-import ./proofreader/proofreader { two_numbers }
 import ./sums { Operation }
 
 const request = Request {
   page: PageSize { width: 40, height: 30 },
   operations: [:multiplication, :division],
   seed: 306,
-}
-
-fn worked(puzzle: Puzzle) -> Text {
-  drawing.draw(puzzle.form, puzzle.answer.map(digit => some(digit))).join("\n")
-}
-
-fn is_among(sums: [Text], sum: Text) -> Bool {
-  numbers = two_numbers(sum.lines().map(line => copy line))
-  sums.any(other => two_numbers(other.lines().map(line => copy line)) == numbers)
 }
 
 // Counting past the largest seed goes on from the smallest.
@@ -31,16 +21,21 @@ fn plain_puzzles(wanted: Request, difficulty: Difficulty, count: Int) -> List<Pu
   plain_book.set_puzzles(Request { page, operations: wanted.operations, seed }, difficulty, count)
 }
 
-// The owner's rules for a level, a sentence at a time. `easier` has the sums of the levels before.
-fn model_level(wanted: Request, difficulty: Difficulty, count: Int, easier: [Text]) -> List<Text> {
+// The owner's rules for a level, a sentence at a time. `easier` has the levels before.
+fn model_level(
+  wanted: Request,
+  difficulty: Difficulty,
+  count: Int,
+  easier: [Puzzle],
+) -> List<Puzzle> {
   longer = plain_puzzles(wanted, difficulty, 2 * count + 20)
-  sums = longer.map(worked)
+  easier_sums = easier.map(numbers_of)
   var chosen = List.filled_by(count, at => Int(at))
   for at in 0..count {
-    if not is_among(easier, sums[at]) { continue }
+    if not easier_sums.has(numbers_of(longer[at])) { continue }
     var next = count
     while longer[next].form.operation != longer[at].form.operation
-        or is_among(easier, sums[next])
+        or easier_sums.has(numbers_of(longer[next]))
         or chosen.has(next) {
       next += 1
     }
@@ -56,10 +51,10 @@ fn model_level(wanted: Request, difficulty: Difficulty, count: Int, easier: [Tex
     (thoughtful, headings.size, at)
   })
 
-  ranks.sorted().map(rank => sums[rank.2])
+  ranks.sorted().map(rank => longer[rank.2])
 }
 
-fn model(wanted: Request, counts: Counts) -> List<Text> {
+fn model(wanted: Request, counts: Counts) -> List<Puzzle> {
   easy = model_level(wanted, :easy, counts.easy, [])
   medium = model_level(wanted, :medium, counts.medium, easy)
   easy + medium + model_level(wanted, :hard, counts.hard, easy + medium)
@@ -67,28 +62,28 @@ fn model(wanted: Request, counts: Counts) -> List<Text> {
 
 test "a medium puzzle on an easy puzzle's sum is replaced" {
   wanted = Request { ..request, seed: each(3690, 15_927) }
-  repeat = worked(plain_puzzles(wanted, :medium, 4)[1])
-  expect is_among(plain_puzzles(wanted, :easy, 4).map(worked), repeat)
+  repeat = numbers_of(plain_puzzles(wanted, :medium, 4)[1])
+  expect plain_puzzles(wanted, :easy, 4).map(numbers_of).has(repeat)
 
   counts = Counts { easy: 4, medium: 4, hard: 0 }
-  sums = set_puzzles(wanted, counts).map(worked)
-  expect sums.count(sum => is_among([repeat], sum)) == 1
-  expect sums == model(wanted, counts)
+  chosen = set_puzzles(wanted, counts)
+  expect chosen.count(puzzle => numbers_of(puzzle) == repeat) == 1
+  expect chosen == model(wanted, counts)
 }
 
 test "a hard puzzle on a medium puzzle's sum is replaced" {
   wanted = Request { page: PageSize { width: 24, height: 21 }, operations: [:division], seed: 198 }
   counts = Counts { easy: 6, medium: 9, hard: 6 }
-  sums = set_puzzles(wanted, counts).map(worked)
-  plain = plain_puzzles(wanted, :hard, 6).map(worked)
-  expect plain.count(sum => is_among(sums[6..15], sum)) == 1
-  expect sums == model(wanted, counts)
+  chosen = set_puzzles(wanted, counts)
+  medium_sums = chosen[6..15].map(numbers_of)
+  expect plain_puzzles(wanted, :hard, 6).count(puzzle => medium_sums.has(numbers_of(puzzle))) == 1
+  expect chosen == model(wanted, counts)
 }
 
 test "each level has a plain book's puzzles, in order of effort" {
   counts = Counts { easy: 15, medium: each(0, 7), hard: 3 }
   wanted = Request { ..request, seed: each(0..3) }
-  expect set_puzzles(wanted, counts).map(worked) == model(wanted, counts)
+  expect set_puzzles(wanted, counts) == model(wanted, counts)
 }
 
 test "every seed gives each level its own, whichever levels the book has" {
@@ -96,7 +91,7 @@ test "every seed gives each level its own, whichever levels the book has" {
   seed = Int.max_value() - each(0, 999_999, 1_000_000, 1_999_999, 2_000_000)
   wanted = Request { ..request, seed }
   counts = Counts { easy: 0, medium: each(0, 1), hard: 1 }
-  expect set_puzzles(wanted, counts).map(worked) == model(wanted, counts)
+  expect set_puzzles(wanted, counts) == model(wanted, counts)
 }
 
 fn row_values(puzzle: Puzzle) -> Set<Int> {
@@ -133,7 +128,7 @@ test "a level has only the sums that fit a page two lines shorter" {
   page = PageSize { width: 40, height: each(17..=20) }
   wanted = Request { ..request, page }
   counts = Counts { easy: 0, medium: 10, hard: 0 }
-  expect set_puzzles(wanted, counts).map(worked) == model_level(wanted, :medium, 10, [])
+  expect set_puzzles(wanted, counts) == model_level(wanted, :medium, 10, [])
 }
 
 // Real repeats are rare, so this tries every choice of them among a level's first seven sums.
@@ -142,8 +137,8 @@ test "each repeat gets the next unused sum of its operation" {
   count = each(3, 4)
   repeats = plain_puzzles(request, :easy, 7).filter(_ => each(false, true))
   var in_book = Set.of(repeats.map(puzzle => puzzle.key))
-  expect set_level(request, :easy, count, edit in_book).map(worked)
-    == model_level(request, :easy, count, repeats.map(worked))
+  expect set_level(request, :easy, count, edit in_book)
+    == model_level(request, :easy, count, repeats)
 }
 
 test "a graded book needs 21 characters, and two more lines than its most demanding level" {

@@ -1,17 +1,10 @@
+import ./fixtures { division, expert, product, solved }
+
 const beginner = Skill { techniques: [:arithmetic], longest_shortlist: 1 }
-const expert = Skill { techniques: solver.Technique.all, longest_shortlist: 4 }
-
-// The cells of A begin at 0, B at 3, C at 5, D at 9 and E at 12.
-const product = sums.multiplication(347, 26)
-
-// The cells of A begin at 0, B at 2, C at 4, D at 7, E at 9, F at 12 and G at 15.
-const division = sums.division(902, 34)
 
 fn is_plain_arithmetic(sum: sums.Sum, hidden: [Cell]) -> Bool {
-  shown = sum.hiding(hidden)
-  expect solver.solve(sum.form, shown, beginner) is none
-  solution = solver.solve(sum.form, shown, expert) else panic("it can be solved")
-  can_solve(Puzzle.of(sum, hidden, solution) else panic("it was solved"), beginner)
+  expect solver.solve(sum.form, sum.hiding(hidden), beginner) is none
+  can_solve(solved(sum, hidden, expert), beginner)
 }
 
 test "a reader can divide the result by either number" {

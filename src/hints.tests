@@ -1,11 +1,8 @@
-import ./solver
-import ./sums
+import ./fixtures { product, solved }
+import ./solver { Skill, Technique }
 
 fn example(hidden: [Size]) -> Puzzle {
-  sum = sums.multiplication(347, 26)
-  skill = solver.Skill { techniques: solver.Technique.all, longest_shortlist: 1 }
-  deductions = solver.solve(sum.form, sum.hiding(hidden), skill) else panic("it can be solved")
-  Puzzle.of(sum, hidden, deductions) else panic("it was solved")
+  solved(product, hidden, Skill { techniques: Technique.all, longest_shortlist: 1 })
 }
 
 fn one_line(text: Str) -> Text { prose.wrap(text, 1000).join("") }

@@ -1,4 +1,4 @@
-import ./proofreader/proofreader { two_numbers }
+import ./fixtures { numbers_of }
 import ./sums { Operation }
 
 const request = Request {
@@ -43,8 +43,7 @@ test "the operations take turns" {
 test "no two puzzles in a long book have the same two numbers" {
   set_time_limit(120s)
   puzzles = set_puzzles(Request { ..request, seed: each(0..4) }, :easy, count: 250)
-  pairs = puzzles.map(puzzle => two_numbers(answer_block(1, puzzle)[2..]))
-  expect Set.of(pairs).size == 250
+  expect Set.of(puzzles.map(numbers_of)).size == 250
 }
 
 test "a narrow page gets the sums that fit it" {

@@ -1,10 +1,11 @@
+import ./fixtures { product }
+
 // This puzzle is 3□7 × 2□, with the partial product 2082.
 const last_digit = Deduction { fact_index: 0, argument: :column(0, none), cells: [4] }
 const divide = Deduction { fact_index: 0, argument: :arithmetic, cells: [1] }
 
 test "a puzzle records what's known at each step" {
-  puzzle = Puzzle.of(sums.multiplication(347, 26), [1, 4], [last_digit, divide])
-    else panic("the deductions solve it")
+  puzzle = Puzzle.of(product, [1, 4], [last_digit, divide]) else panic("the deductions solve it")
   expect puzzle.shown[..5] == [3, none, 7, 2, none]
   expect puzzle.steps[0].after.known()[..5] == [3, none, 7, 2, 6]
   expect puzzle.steps[1].before == puzzle.steps[0].after
@@ -12,11 +13,11 @@ test "a puzzle records what's known at each step" {
 }
 
 test "deductions that leave a box open make no puzzle" {
-  expect Puzzle.of(sums.multiplication(347, 26), [1, 4], [last_digit]) is none
+  expect Puzzle.of(product, [1, 4], [last_digit]) is none
 }
 
 test "a wrong sum makes no puzzle" {
-  var sum = sums.multiplication(347, 26)
+  var sum = copy product
   sum.digits[15] = 3
   expect Puzzle.of(sum, [1, 4], [last_digit, divide]) is none
 }

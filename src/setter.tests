@@ -1,8 +1,8 @@
 import ./drawing
+import ./fixtures { numbers_of }
 import ./hints
 import ./proofreader/brute_force
 import ./proofreader/calculator
-import ./proofreader/proofreader { two_numbers }
 import ./proofreader/reader
 import ./prose
 
@@ -44,10 +44,6 @@ test "each level asks more than the one below" {
   expect steps.any(step => step.deduction.argument is not :arithmetic)
   expect has_shortlist == (difficulty == :hard)
   expect (is_basic and not has_shortlist) == (difficulty == :easy)
-}
-
-fn numbers_of(puzzle: Puzzle) -> List<Int> {
-  two_numbers(drawing.draw(puzzle.form, puzzle.answer.map(digit => some(digit))))
 }
 
 test "the setter runs out rather than repeat a sum" {

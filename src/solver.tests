@@ -1,12 +1,8 @@
+import ./fixtures { expert, product }
 import ./puzzles
 
-const expert = Skill { techniques: Technique.all, longest_shortlist: 4 }
-
-// Cells 0 to 2 hold 347, 3 and 4 hold 26, 5 to 8 hold 2082, 9 to 11 hold 694, and the rest 9022.
-const example = sums.multiplication(347, 26)
-
 fn is_solved(hidden: [facts.Cell], techniques: [Technique], longest_shortlist: Size = 1) -> Bool {
-  solve(example.form, example.hiding(hidden), Skill { techniques, longest_shortlist }) is not none
+  solve(product.form, product.hiding(hidden), Skill { techniques, longest_shortlist }) is not none
 }
 
 test "arithmetic is enough to redo the working" {
@@ -35,11 +31,11 @@ test "the solver doesn't choose between two solutions" {
 }
 
 test "a shortlist that's never used is left out" {
-  shown = example.hiding([1, 4, 6])
-  direct = solve(example.form, shown, expert) else panic("it has a solution")
+  shown = product.hiding([1, 4, 6])
+  direct = solve(product.form, shown, expert) else panic("it has a solution")
   detour = Deduction { fact_index: 0, argument: :size_limits, cells: [4] }
-  expect can_follow(example.form, shown, [detour] + direct, expert)
-  expect without_detours(example.form, shown, [detour] + direct, expert) == direct
+  expect can_follow(product.form, shown, [detour] + direct, expert)
+  expect without_detours(product.form, shown, [detour] + direct, expert) == direct
 }
 
 type Operand = Int where 11 <= it <= 999
