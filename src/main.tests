@@ -5,10 +5,47 @@ import server/scenarios { CommandResult, run_command }
 import ./proofreader/brute_force { is_multiplication, read_numbers, solutions }
 import ./proofreader/graded_proofreader { check_graded_book }
 import ./proofreader/levels
-import ./proofreader/proofreader
+import ./proofreader/phrases { number, unreadable }
+import ./proofreader/proofreader { Checked, check_book }
 import ./samples
 
 fn with_tool(scene: fn()) { scenarios.run(main, autostart: false, scene) }
+
+// Returns the word that follows an option on a command line.
+fn given(arguments: Str, option: Str) -> Text? {
+  words = arguments.words().list()
+  at = try words.find(option)
+  copy words[at + 1]
+}
+
+fn given_number(arguments: Str, option: Str) -> Int? { number(try given(arguments, option)) }
+
+data CheckedBook { text: Text, puzzles: List<Checked> }
+
+// Runs the command, and has the proofreader check that it printed the book that was asked for. The
+// defaults are README.md's, and aren't taken from the program.
+fn proofread(arguments: Str) -> CheckedBook {
+  outcome = run_command(arguments)
+  expect outcome.exit_code == 0
+
+  text = outcome.stdout
+  width = given_number(arguments, "--width") else 40
+  height = given_number(arguments, "--height") else 30
+  first_page = given_number(arguments, "--first-page") else 1
+  easy = given_number(arguments, "--easy") else 0
+  medium = given_number(arguments, "--medium") else 0
+  hard = given_number(arguments, "--hard") else 0
+  puzzles = if easy + medium + hard > 0 {
+    check_graded_book(text, width, height, easy, medium, hard, first_page)
+  } else {
+    name = given(arguments, "--difficulty") else "medium"
+    difficulty = Difficulty.from_name(name) else unreadable(name)
+    count = given_number(arguments, "--count") else 6
+    check_book(text, difficulty, width, height, count, first_page)
+  }
+
+  CheckedBook { text, puzzles }
+}
 
 test "a book can be made again from the seed that it reports" with scenarios {
   with_tool(() => {
@@ -32,11 +69,10 @@ test "the book has the operations that were chosen" with scenarios {
 
 test "by default, there are six medium puzzles of both kinds, on pages of 40 by 30" with scenarios {
   with_tool(() => {
-    text = run_command("--seed 2").stdout
-    puzzles = proofreader.check_book(text, :medium, width: 40, height: 30, count: 6)
-    expect puzzles.map(puzzle => is_multiplication(puzzle.drawing))
+    book = proofread("--seed 2")
+    expect book.puzzles.map(puzzle => is_multiplication(puzzle.drawing))
       == [true, false, true, false, true, false]
-    expect text == run_command("--seed 2 --width 40 --height 30").stdout
+    expect book.text == run_command("--seed 2 --width 40 --height 30").stdout
   })
 }
 
@@ -68,8 +104,7 @@ test "wrong options print no book" with scenarios {
 test "a page may be as large as a number can be" with scenarios {
   with_tool(() => {
     huge = Int.max_value()
-    outcome = run_command("--seed {huge} --count 2 --width {huge} --height {huge}")
-    _ = proofreader.check_book(outcome.stdout, :medium, width: huge, height: huge, count: 2)
+    _ = proofread("--seed {huge} --count 2 --width {huge} --height {huge}")
   })
 }
 
@@ -87,16 +122,13 @@ test "a proofreader finds no fault in a book" (
   set_time_limit(120s)
   with_tool(() => {
     page = "--width {width} --height {height} --first-page {first_page}"
-    outcome = run_command("--seed {seed} --count 2 --difficulty {difficulty.name} {page}")
-    expect outcome.exit_code == 0
-    _ = proofreader.check_book(outcome.stdout, difficulty, width, height, count: 2, first_page)
+    _ = proofread("--seed {seed} --count 2 --difficulty {difficulty.name} {page}")
   })
 }
 
 test "a proofreader finds no fault on the smallest page of all" with scenarios {
   with_tool(() => {
-    outcome = run_command("--seed 1 --count 20 --operations multiplication --width 16 --height 13")
-    _ = proofreader.check_book(outcome.stdout, :medium, width: 16, height: 13, count: 20)
+    _ = proofread("--seed 1 --count 20 --operations multiplication --width 16 --height 13")
   })
 }
 
@@ -105,8 +137,7 @@ test "a proofreader finds no fault in a long book" with scenarios {
   set_time_limit(120s)
   difficulty = each(Difficulty.all)
   with_tool(() => {
-    outcome = run_command("--seed 1 --count 60 --difficulty {difficulty.name}")
-    puzzles = proofreader.check_book(outcome.stdout, difficulty, width: 40, height: 30, count: 60)
+    puzzles = proofread("--seed 1 --count 60 --difficulty {difficulty.name}").puzzles
 
     // A long book also reaches each limit of its level.
     expect Set.of(puzzles.map(puzzle => levels.size_of(puzzle.drawing)))
@@ -120,28 +151,27 @@ test "a proofreader finds no fault in a long book" with scenarios {
 test "a book's puzzles are numbered in order past 100" with scenarios {
   set_time_limit(120s)
   with_tool(() => {
-    options = "--operations multiplication --width 16 --height 13 --seed 1"
-    text = run_command("--difficulty medium --count 105 {options}").stdout
-    _ = proofreader.check_book(text, :medium, width: 16, height: 13, count: 105)
-    expect text.contains("\nPuzzle 100,\ncontinued\n")
+    book = proofread(
+      "--difficulty medium --count 105 --operations multiplication --width 16 --height 13 --seed 1"
+    )
+    expect book.text.contains("\nPuzzle 100,\ncontinued\n")
   })
 }
 
 test "a graded book's puzzles are numbered in order past 100" with scenarios {
   set_time_limit(120s)
   with_tool(() => {
-    options = "--operations multiplication --width 21 --height 16 --seed 1"
-    text = run_command("--easy 97 --medium 2 --hard 3 {options}").stdout
-    check_graded_book(text, width: 21, height: 16, easy: 97, medium: 2, hard: 3)
-    expect text.contains("\nPuzzle 102, continued\n")
+    book = proofread(
+      "--easy 97 --medium 2 --hard 3 --operations multiplication --width 21 --height 16 --seed 1"
+    )
+    expect book.text.contains("\nPuzzle 102, continued\n")
   })
 }
 
 test "another remainder, order or operation doesn't make a new sum" with scenarios {
   (seed, smaller, larger) = each((78, 40, 53), (84, 74, 89), (63, 57, 99))
   with_tool(() => {
-    text = run_command("--difficulty easy --count 20 --seed {seed}").stdout
-    puzzles = proofreader.check_book(text, :easy, width: 40, height: 30, count: 20)
+    puzzles = proofread("--difficulty easy --count 20 --seed {seed}").puzzles
     expect puzzles.count(puzzle => solutions(puzzle.drawing)[0][..2].sorted() == [smaller, larger])
       == 1
   })
@@ -149,9 +179,8 @@ test "another remainder, order or operation doesn't make a new sum" with scenari
 
 test "the steps allow for a hidden remainder of 0" with scenarios {
   with_tool(() => {
-    outcome = run_command("--seed 4 --count 2 --difficulty hard --width 21 --height 18")
-    expect outcome.stdout.contains("70 + 0 = 70")
-    _ = proofreader.check_book(outcome.stdout, :hard, width: 21, height: 18, count: 2)
+    book = proofread("--seed 4 --count 2 --difficulty hard --width 21 --height 18")
+    expect book.text.contains("70 + 0 = 70")
   })
 }
 
@@ -162,20 +191,18 @@ test "a puzzle doesn't show two numbers that one division would finish" with sce
     (84, Difficulty.easy, "multiplication", [0, 4]),
   )
   with_tool(() => {
-    outcome =
-      run_command("--seed {seed} --count 1 --difficulty {difficulty.name} --operations {operation}")
-    puzzles = proofreader.check_book(outcome.stdout, difficulty, width: 40, height: 30, count: 1)
-    numbers = read_numbers(puzzles[0].drawing)
+    book =
+      proofread("--seed {seed} --count 1 --difficulty {difficulty.name} --operations {operation}")
+    numbers = read_numbers(book.puzzles[0].drawing)
     expect rows.any(row => numbers[row].pattern.has('?'))
   })
 }
 
 test "a step about a number that ends in 00 doesn't list its zeros" with scenarios {
   with_tool(() => {
-    text = run_command("--seed 94 --count 1 --operations multiplication --width 500").stdout
+    text = proofread("--seed 94 --count 1 --operations multiplication --width 500").text
     expect text.contains("□00 × □ = 4□0")
     expect not text.contains("0, 0")
-    _ = proofreader.check_book(text, :medium, width: 500, height: 30, count: 1)
   })
 }
 
@@ -213,10 +240,9 @@ test "the sample books come out exactly" with scenarios {
 
 test "a hard puzzle's hints fit the smallest page that the puzzle does" with scenarios {
   with_tool(() => {
-    outcome = run_command(
+    _ = proofread(
       "--seed 1 --count 10 --difficulty hard --operations multiplication --width 16 --height 14"
     )
-    _ = proofreader.check_book(outcome.stdout, :hard, width: 16, height: 14, count: 10)
   })
 }
 
@@ -227,12 +253,8 @@ test "a proofreader finds no fault wherever a hint is cut" with scenarios {
   height = each(14..=18)
   with_tool(() => {
     options = "--operations multiplication --width {width} --height {height} --seed {height}"
-    text = run_command("--difficulty hard --count 3 {options}").stdout
-    _ = proofreader.check_book(text, :hard, width, height, count: 3)
-    if width == 21 and height >= 16 {
-      graded = run_command("--hard 3 {options}").stdout
-      check_graded_book(graded, width, height, easy: 0, medium: 0, hard: 3)
-    }
+    _ = proofread("--difficulty hard --count 3 {options}")
+    if width == 21 and height >= 16 { _ = proofread("--hard 3 {options}") }
   })
 }
 
@@ -311,12 +333,12 @@ test "a proofreader finds no fault in a graded book" (
   with_tool(() => {
     counts = "--easy {easy} --medium {medium} --hard {hard}"
     page = "--width {width} --height {height} --first-page {first_page}"
-    outcome = run_command("{counts} --seed {seed} {page}")
+    arguments = "{counts} --seed {seed} {page}"
     if easy + medium + hard == 0 {
+      outcome = run_command(arguments)
       expect outcome.exit_code == 2 and outcome.stdout == ""
     } else {
-      expect outcome.exit_code == 0
-      check_graded_book(outcome.stdout, width, height, easy, medium, hard, first_page)
+      _ = proofread(arguments)
     }
   })
 }
@@ -325,18 +347,14 @@ test "a proofreader finds no fault in a long graded book" with scenarios {
   set_time_limit(120s)
   (width, height) = each((21, 20), (40, Int.max_value()))
   with_tool(() => {
-    outcome =
-      run_command("--easy 12 --medium 11 --hard 10 --seed 306 --width {width} --height {height}")
-    check_graded_book(outcome.stdout, width, height, easy: 12, medium: 11, hard: 10)
+    _ = proofread("--easy 12 --medium 11 --hard 10 --seed 306 --width {width} --height {height}")
   })
 }
 
 test "a hint that fills its page leaves its reference for the next" with scenarios {
   with_tool(() => {
-    text =
-      run_command("--hard 1 --operations multiplication --width 21 --height 16 --seed 4").stdout
-    expect text.contains("\n\nPuzzle 1, continued\nSteps: page")
-    check_graded_book(text, width: 21, height: 16, easy: 0, medium: 0, hard: 1)
+    book = proofread("--hard 1 --operations multiplication --width 21 --height 16 --seed 4")
+    expect book.text.contains("\n\nPuzzle 1, continued\nSteps: page")
   })
 }
 

@@ -112,8 +112,8 @@ pub fn check_graded_book(
   easy: Size,
   medium: Size,
   hard: Size,
-  first_page: Int = 1,
-) {
+  first_page: Int,
+) -> List<Checked> {
   difficulties = List.filled(easy, Difficulty.easy)
     + List.filled(medium, Difficulty.medium)
     + List.filled(hard, Difficulty.hard)
@@ -124,5 +124,7 @@ pub fn check_graded_book(
   strike_continued_headings(edit pages, width, height)
   strike_hint_references(edit pages)
   expect not pages.any(page => page.blocks.any(block => block.any(line => line.contains(": page"))))
-  check_order(check_pages(pages, difficulties), difficulties)
+  puzzles = check_pages(pages, difficulties)
+  check_order(puzzles, difficulties)
+  puzzles
 }

@@ -178,7 +178,7 @@ pub fn check_book(
   width: Int,
   height: Int,
   count: Int,
-  first_page: Int = 1,
+  first_page: Int,
 ) -> List<Checked> {
   var pages = read_pages(text, width, height, first_page)
   strike_continued_headings(edit pages, width, height)
