@@ -48,12 +48,13 @@ fn proofread(arguments: Str) -> CheckedBook {
 }
 
 test "a book can be made again from the seed that it reports" with scenarios {
+  arguments = each("--count 2", "--easy 1 --hard 1")
   with_tool(() => {
-    first = run_command("--count 2")
+    first = run_command(arguments)
     seed = first.stderr.trim().trim_prefix("To make this book again, add --seed ")
     expect first.exit_code == 0
-    expect run_command("--count 2 --seed {seed}") == CommandResult { stdout: first.stdout }
-    expect run_command("--count 2 --seed 1{seed}").stdout != first.stdout
+    expect run_command("{arguments} --seed {seed}") == CommandResult { stdout: first.stdout }
+    expect run_command("{arguments} --seed 1{seed}").stdout != first.stdout
   })
 }
 
@@ -233,8 +234,17 @@ test "the sample books come out exactly" with scenarios {
   with_tool(() => {
     outcome = run_command(sample.arguments)
     expect outcome.exit_code == 0
-    expect hint_lines(outcome.stdout).join("\n") == sample.hints
-    expect codec.hex(sha256.sha256(outcome.stdout)) == sample.digest
+
+    text = outcome.stdout
+    if sample.contents is some(lines) {
+      expect text.cut('\u{c}').0 == "Contents\nPage {sample.first_page}\n\n{lines}\n\n"
+    } else {
+      expect text.starts_with("How to play\nPage {sample.first_page}\n")
+    }
+
+    if sample.hints is some(lines) { expect hint_lines(text).join("\n") == lines }
+    if sample.last_page is some(page) { expect text.contains("Answers\nPage {page}\n") }
+    expect codec.hex(sha256.sha256(text)) == sample.digest
   })
 }
 
@@ -255,17 +265,6 @@ test "a proofreader finds no fault wherever a hint is cut" with scenarios {
     options = "--operations multiplication --width {width} --height {height} --seed {height}"
     _ = proofread("--difficulty hard --count 3 {options}")
     if width == 21 and height >= 16 { _ = proofread("--hard 3 {options}") }
-  })
-}
-
-test "the sample graded books come out exactly" with scenarios {
-  sample = each(samples.graded_books)
-  with_tool(() => {
-    outcome = run_command(sample.arguments)
-    expect outcome.exit_code == 0
-    expect outcome.stdout.cut('\u{c}').0
-      == "Contents\nPage {sample.first_page}\n\n{sample.contents}\n\n"
-    expect codec.hex(sha256.sha256(outcome.stdout)) == sample.digest
   })
 }
 
@@ -300,18 +299,19 @@ test "a small page is refused with the size that the whole graded book needs" wi
   })
 }
 
-test "a graded book can be made again from the seed that it reports" with scenarios {
-  with_tool(() => {
-    first = run_command("--easy 1 --hard 1")
-    seed = first.stderr.trim().trim_prefix("To make this book again, add --seed ")
-    expect run_command("--easy 1 --hard 1 --seed {seed}") == CommandResult { stdout: first.stdout }
-  })
-}
-
-test "the help describes graded books" with scenarios {
+test "the help describes graded books and the first page" with scenarios {
   with_tool(() => {
     help = run_command("--help").stdout
-    for phrase in ["--easy N", "--medium N", "--hard N", "makes a graded book", "page references"] {
+    for phrase in [
+      "--easy N",
+      "--medium N",
+      "--hard N",
+      "makes a graded book",
+      "page references",
+      "--first-page N",
+      "the number that heads the first page",
+      "9999",
+    ] {
       expect help.contains(phrase)
     }
   })
@@ -366,17 +366,6 @@ test "a reference that's left for the next page says which puzzle it's for" with
   })
 }
 
-test "the sample books with a first page come out exactly" with scenarios {
-  sample = each(samples.numbered_books)
-  with_tool(() => {
-    outcome = run_command(sample.arguments)
-    expect outcome.exit_code == 0
-    expect outcome.stdout.starts_with("How to play\nPage {sample.first_page}\n")
-    expect outcome.stdout.contains("Answers\nPage {sample.last_page}\n")
-    expect codec.hex(sha256.sha256(outcome.stdout)) == sample.digest
-  })
-}
-
 test "a first page that isn't a whole number from 1 to 9999 is refused" with scenarios {
   book_options = each("--seed 1", "--seed 1 --easy 1")
   number = each("0", "10000", "iv", "-1", "1.5", "1,000", "99999999999999999999", "")
@@ -417,15 +406,6 @@ test "a first page changes nothing but the page numbers" with scenarios {
       lines = usual.stdout.split('\n').map(line => renumbered(line, first_page))
       expect run_command("{arguments} --first-page {first_page}")
         == CommandResult { stdout: lines.join("\n") }
-    }
-  })
-}
-
-test "the help describes the first page" with scenarios {
-  with_tool(() => {
-    help = run_command("--help").stdout
-    for phrase in ["--first-page N", "the number that heads the first page", "9999"] {
-      expect help.contains(phrase)
     }
   })
 }

@@ -1,9 +1,18 @@
 // Books that the owner has specified, character for character.
 
-// Only the hints are written out. The digest is the SHA-256 of the whole book.
-pub data Sample { arguments: Text, hints: Text, digest: Text }
+// The digest is the SHA-256 of the whole book. Only the part that a sample is about is written out.
+pub data Sample {
+  arguments: Text,
+  first_page: Int = 1,
+  last_page: Int? = none,
+  contents: Text? = none,
+  hints: Text? = none,
+  digest: Text,
+}
 
-pub const books: List<Sample> = [
+pub const books = plain_books + graded_books + numbered_books
+
+const plain_books: List<Sample> = [
   // The route begins with a shortlist.
   Sample {
     arguments: "--difficulty hard --count 1 --seed 152",
@@ -226,12 +235,9 @@ pub const books: List<Sample> = [
   },
 ]
 
-// The digest is the SHA-256 of the whole book.
-pub data GradedSample { arguments: Text, first_page: Int = 1, contents: Text, digest: Text }
-
-pub const graded_books: List<GradedSample> = [
+const graded_books: List<Sample> = [
   // It has all three levels.
-  GradedSample {
+  Sample {
     arguments: "--easy 2 --medium 2 --hard 1 --seed 7",
     contents: """
       How to play .......................... 2
@@ -246,7 +252,7 @@ pub const graded_books: List<GradedSample> = [
     digest: "551c6db40feebfe2dfcff2c18f70d171d0293d30533f1448abec9164099dff80",
   },
   // It has one level, and only divisions.
-  GradedSample {
+  Sample {
     arguments: "--medium 6 --operations division --seed 3",
     contents: """
       How to play .......................... 2
@@ -259,7 +265,7 @@ pub const graded_books: List<GradedSample> = [
     digest: "b3e8fa5bf33f3470c1a76236df113a031b7238b710bb1b00a146f7b2a9465c4c",
   },
   // It has two levels of four puzzles.
-  GradedSample {
+  Sample {
     arguments: "--easy 4 --medium 4 --seed 306",
     contents: """
       How to play .......................... 2
@@ -273,7 +279,7 @@ pub const graded_books: List<GradedSample> = [
     digest: "ebb6bfe8d55fd5b8efbda3bd74c6cb776022477dd1ec0d49c7ee82e94627b1b9",
   },
   // This is the smallest page for these puzzles, and the bigger hints run on.
-  GradedSample {
+  Sample {
     arguments: "--hard 2 --medium 0 --easy 1 --width 21 --height 20 --seed 2",
     contents: """
       How to play ....... 2
@@ -287,7 +293,7 @@ pub const graded_books: List<GradedSample> = [
     digest: "2faead437cdaba3bc808c2d8bc948ccbd3f608fc664da2b82dceab5f76102704",
   },
   // Each puzzle has a page to itself.
-  GradedSample {
+  Sample {
     arguments: "--medium 2 --hard 0 --operations division --width 32 --height 19 --seed 1",
     contents: """
       How to play .................. 2
@@ -300,7 +306,7 @@ pub const graded_books: List<GradedSample> = [
     digest: "f45e48d982a44ebf4b00efb07fddb5ca761fbf692b780001affac27182bd0ac8",
   },
   // Each level's division has a seed of its own.
-  GradedSample {
+  Sample {
     arguments: "--easy 1 --medium 1 --hard 1 --operations division --seed 7",
     contents: """
       How to play .......................... 2
@@ -315,7 +321,7 @@ pub const graded_books: List<GradedSample> = [
     digest: "b29c2f9fc846de1a76d6ace3a69ede6ed25d6d1394cc1eed9e850e03d1f72715",
   },
   // The medium level has the largest seed, and the hard level's goes on from the smallest.
-  GradedSample {
+  Sample {
     arguments: "--medium 1 --hard 1 --seed 9223372036853775807",
     contents: """
       How to play .......................... 2
@@ -329,7 +335,7 @@ pub const graded_books: List<GradedSample> = [
     digest: "836613f0f446ad0108ba3d00192fb185221dcd4ae4feb625b609f9e541835913",
   },
   // A medium division has an easy one's divisor and quotient, and is replaced.
-  GradedSample {
+  Sample {
     arguments: "--easy 2 --medium 2 --seed 3690",
     contents: """
       How to play .......................... 2
@@ -343,7 +349,7 @@ pub const graded_books: List<GradedSample> = [
     digest: "d6a3130c5b7c77818e30226c32d1cda2c8f721a5e136ce02d2671c346e6da91c",
   },
   // A medium division has an easy multiplication's two numbers, and is replaced.
-  GradedSample {
+  Sample {
     arguments: "--easy 3 --medium 2 --seed 15927",
     contents: """
       How to play .......................... 2
@@ -357,7 +363,7 @@ pub const graded_books: List<GradedSample> = [
     digest: "c53643061c4489dd10466d2a24d482fc3dd8a9e0767471a08ef733d664d5348c",
   },
   // One bigger hint leaves only its reference for the next page.
-  GradedSample {
+  Sample {
     arguments: "--hard 2 --width 21 --height 20 --seed 0 --first-page 90",
     first_page: 90,
     contents: """
@@ -372,33 +378,30 @@ pub const graded_books: List<GradedSample> = [
   },
 ]
 
-// The digest is the SHA-256 of the whole book.
-pub data NumberedSample { arguments: Text, first_page: Int, last_page: Int, digest: Text }
-
-pub const numbered_books: List<NumberedSample> = [
+const numbered_books: List<Sample> = [
   // It follows a title page and a foreword.
-  NumberedSample {
+  Sample {
     arguments: "--difficulty easy --count 2 --seed 5 --first-page 7",
     first_page: 7,
     last_page: 15,
     digest: "7e52cb9c52474dfd60e371ddf811991b8f159ca9ca696ec36ce9711725a9b783",
   },
   // It asks for the default.
-  NumberedSample {
+  Sample {
     arguments: "--count 1 --operations division --seed 3 --first-page 1",
     first_page: 1,
     last_page: 9,
     digest: "80665bb052d88d95d6562fb47a29bfbf645420aa0cefa7a71a463edf5358fa01",
   },
   // Its numbers grow from two digits to three.
-  NumberedSample {
+  Sample {
     arguments: "--difficulty hard --count 1 --width 32 --seed 2 --first-page 98",
     first_page: 98,
     last_page: 108,
     digest: "9b8c6b01a3e54ab0de5805adfca6274909071402c76ab56130f4cc351fdc6cb4",
   },
   // It runs past 9999, on a small page.
-  NumberedSample {
+  Sample {
     arguments: "--difficulty easy --operations multiplication --count 1 --width 21 --height 18 --seed 5 --first-page 9999",
     first_page: 9999,
     last_page: 10008,
