@@ -1,7 +1,11 @@
 // Books that the owner has specified, character for character.
+import codec
+import sha256
+import server/scenarios { run_command }
+import ../main { with_tool }
 
 // The digest is the SHA-256 of the whole book. Only the part that a sample is about is written out.
-pub data Sample {
+data Sample {
   arguments: Text,
   first_page: Int = 1,
   last_page: Int? = none,
@@ -10,7 +14,34 @@ pub data Sample {
   digest: Text,
 }
 
-pub const books = plain_books + graded_books + numbered_books
+fn hint_lines(text: Str) -> List<Text> {
+  var found = List<Text>()
+  for page in text.split('\u{c}') {
+    lines = page.lines().map(line => copy line)
+    if lines[0].ends_with(" hints") { found += lines[2..].filter(line => not line.is_empty()) }
+  }
+
+  found
+}
+
+test "the sample books come out exactly" with scenarios {
+  sample = each(plain_books + graded_books + numbered_books)
+  with_tool(() => {
+    outcome = run_command(sample.arguments)
+    expect outcome.exit_code == 0
+
+    text = outcome.stdout
+    if sample.contents is some(lines) {
+      expect text.cut('\u{c}').0 == "Contents\nPage {sample.first_page}\n\n{lines}\n\n"
+    } else {
+      expect text.starts_with("How to play\nPage {sample.first_page}\n")
+    }
+
+    if sample.hints is some(lines) { expect hint_lines(text).join("\n") == lines }
+    if sample.last_page is some(page) { expect text.contains("Answers\nPage {page}\n") }
+    expect codec.hex(sha256.sha256(text)) == sample.digest
+  })
+}
 
 const plain_books: List<Sample> = [
   // The route begins with a shortlist.
