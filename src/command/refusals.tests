@@ -59,6 +59,7 @@ test "a small page is refused with the size that the whole graded book needs" wi
     "--easy 2 --hard 2 --width 20 --height 14 --seed 1",
     "--hard 1 --height 1",
     "--easy {huge} --medium {huge} --hard {huge} --height 19",
+    "--easy 4000 --hard 1 --operations division --height 19 --seed 1",  // It would run out, too.
   )
   with_tool(() => {
     expect run_command(arguments) == CommandResult {

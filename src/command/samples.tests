@@ -264,6 +264,24 @@ const plain_books: List<Sample> = [
       """,
     digest: "ae2aed11525648ae13efdc2b75d953510b17a069f402c33823dadcdefea1e1a2",
   },
+  // This is the default book.
+  Sample {
+    arguments: "--seed 2",
+    last_page: 29,
+    digest: "a42793e310153c52dd32cd52627121eff0c0a1990aa3434adf8d3098b0af4e4b",
+  },
+  // It has the narrowest divisions, and a negative seed.
+  Sample {
+    arguments: "--operations division --count 2 --width 19 --height 15 --seed -1",
+    last_page: 32,
+    digest: "b21a7bf579d0b3695ed019d845f02fc06c225091c43243c1a468e0d7969a5d2c",
+  },
+  // A repeat is passed over.
+  Sample {
+    arguments: "--difficulty easy --count 7 --seed 63",
+    last_page: 28,
+    digest: "a6bbdd176f66055a5ca228c37a6dde4a72aa149d6b1f05045c9d57e49dbb6920",
+  },
 ]
 
 const graded_books: List<Sample> = [
@@ -406,6 +424,35 @@ const graded_books: List<Sample> = [
       Answers ......... 126
       """,
     digest: "23782fd8702de4c73c267447100baba50e061bfd22352add98638bbce81ec372",
+  },
+  // One line of Contents has no room for dots.
+  Sample {
+    arguments: "--easy 1 --medium 1 --width 21 --height 20 --first-page 9999 --seed 1",
+    first_page: 9999,
+    contents: """
+      How to play ... 10000
+      Easy puzzles .. 10002
+      Medium puzzles  10003
+      Small hints ... 10004
+      Bigger hints .. 10005
+      Steps ......... 10008
+      Answers ....... 10021
+      """,
+    digest: "43402be4e4540fe14a4534dc8bf828a84071606491d1cbd47d921bece7fb96e0",
+  },
+  // This is the shortest page for hard multiplications.
+  Sample {
+    arguments: "--easy 2 --hard 1 --operations multiplication --width 21 --height 16 --seed 4",
+    contents: """
+      How to play ....... 2
+      Easy puzzles ...... 6
+      Hard puzzles ...... 8
+      Small hints ....... 9
+      Bigger hints ..... 11
+      Steps ............ 16
+      Answers .......... 43
+      """,
+    digest: "dd81c02fbe00393a96ed1abd5cb780f83665c108fcabff126a4e06aed7b1a26e",
   },
 ]
 
