@@ -26,6 +26,9 @@ pub const division = sums.division(902, 34)
 
 pub const expert = Skill { techniques: Technique.all, longest_shortlist: 4 }
 
+// With both operations, a graded book's second medium sum is one of its first four easy ones.
+pub const seed_with_shared_sum = 3690
+
 pub fn solved(sum: Sum, hidden: [Cell], skill: Skill) -> Puzzle {
   deductions = solver.solve(sum.form, sum.hiding(hidden), skill) else panic("it can be solved")
   Puzzle.of(sum, hidden, deductions) else panic("it was solved")

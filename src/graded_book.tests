@@ -1,7 +1,8 @@
+// This gives the hard level seed 2, which has a bigger hint that runs over three pages.
 const request = Request {
   page: PageSize { width: 21, height: 20 },
   operations: [:multiplication, :division],
-  seed: -1_999_998,
+  seed: 2 - 2_000_000,
 }
 
 const easy_and_hard = Counts { easy: 1, medium: 0, hard: 2 }

@@ -1,11 +1,11 @@
-import ./fixtures { numbers_of }
+import ./fixtures { numbers_of, seed_with_shared_sum }
 import ./plain_book
 import ./sums { Operation }
 
 const request = Request {
   page: PageSize { width: 40, height: 30 },
   operations: [:multiplication, :division],
-  seed: 306,
+  seed: 1,
 }
 
 // Counting past the largest seed goes on from the smallest.
@@ -60,8 +60,10 @@ fn model(wanted: Request, counts: Counts) -> List<Puzzle> {
   easy + medium + model_level(wanted, :hard, counts.hard, easy + medium)
 }
 
+// The easy puzzle is a division with the first seed, and a multiplication with the second.
 test "a medium puzzle on an easy puzzle's sum is replaced" {
-  wanted = Request { ..request, seed: each(3690, 15_927) }
+  page = each(request.page, PageSize { width: 21, height: 20 })
+  wanted = Request { ..request, page, seed: each(seed_with_shared_sum, 15_927) }
   repeat = numbers_of(plain_puzzles(wanted, :medium, 4)[1])
   expect plain_puzzles(wanted, :easy, 4).map(numbers_of).has(repeat)
 

@@ -13,8 +13,8 @@ code=0
 [ ! -s book ]
 grep -q 'found only [0-9]* different puzzles' err
 
-# There are 53,788 different easy multiplications, and the setter doesn't give up while most are unused.
-[ "$(tr -cd 0-9 < err)" -gt 27664 ]
+# README.md promises about 53,000 easy multiplications, so the setter mustn't give up before that.
+[ "$(tr -cd 0-9 < err)" -ge 53000 ]
 
 # A book that can't be written isn't reported as a success.
 if [ -w /dev/full ]; then

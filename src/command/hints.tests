@@ -41,6 +41,8 @@ test "a hint that fills its page leaves its reference for the next" with scenari
   })
 }
 
+// This gives the hard level seed 0. One of its bigger hints leaves its last line and its reference
+// for the next page, and another leaves just its reference.
 test "a reference that's left for the next page says which puzzle it's for" with scenarios {
   with_tool(() => {
     text = run_command("--hard 5 --width 21 --height 20 --seed -2000000").stdout

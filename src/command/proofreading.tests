@@ -1,6 +1,7 @@
 // Has the proofreader read books of all sizes, and those with puzzles that are rare.
 import server/scenarios { run_command }
 import ../difficulty { Difficulty }
+import ../fixtures { seed_with_shared_sum }
 import ../main { proofread, with_tool }
 import ../proofreader/brute_force { read_numbers, solutions }
 import ../proofreader/levels
@@ -75,7 +76,8 @@ test "a proofreader finds no fault in a long graded book" with scenarios {
   set_time_limit(120s)
   (width, height) = each((21, 20), (40, Int.max_value()))
   with_tool(() => {
-    _ = proofread("--easy 12 --medium 11 --hard 10 --seed 306 --width {width} --height {height}")
+    counts = "--easy 12 --medium 11 --hard 10"
+    _ = proofread("{counts} --seed {seed_with_shared_sum} --width {width} --height {height}")
   })
 }
 
