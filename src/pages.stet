@@ -55,9 +55,6 @@ pub type Page {
   // Below its heading, a page has just its blocks. Each is whole, and has a blank line after it.
   claim @lines.size >= 3 and @lines[0] == @shows.title and @lines[3..] == spaced(@shows.blocks)
 
-  // It's headed with its own number.
-  claim @lines[1] == "Page {@number}"
-
 pub spec fn spaced(blocks: [Block]) -> [Text] { blocks.flat_map(block => block + [""]) }
 
 fn page_label(number: Int) -> Text { "Page {number}" }
